@@ -1,0 +1,52 @@
+// One register: the candidates who passed an examination and are still available.
+pub module
+
+import ./fields { CandidateId, Line }
+import ./ranking { Eligible }
+
+// The eligibles are kept by id and ranked on demand, so that replaying a journal never sorts.
+pub type Register { pub readonly title: Line, pub readonly eligibles: Map<CandidateId, Eligible> }
+  claim every id, eligible in @eligibles { eligible.id == id }
+
+internal fn Register.new(title: Line) -> Register { Register { title, eligibles: Map() } }
+
+internal fn Register.add(edit self, eligible: Eligible) { @eligibles[eligible.id] = eligible }
+
+internal fn Register.remove(edit self, id: CandidateId) { @eligibles.swap_remove(id) }
+
+// Returns whether this candidate is on the register, with exactly these details.
+pub fn Register.lists(self, eligible: Eligible) -> Bool { @eligibles.get(eligible.id) == eligible }
+
+pub spec fn is_in_rank_order(names: [Eligible]) -> Bool {
+  every j in 0..names.size {
+    every i in 0..j { names[i].outranks(names[j]) }
+  }
+}
+
+// Returns everyone on the register, from the highest standing to the lowest.
+pub fn Register.ranked(self) -> List<Eligible> {
+  claim result.size == @eligibles.size
+  claim every name in result { @lists(name) }
+  claim every _, eligible in @eligibles { result.has(eligible) }
+  claim is_in_rank_order(result)
+
+  var names = @eligibles.values()
+  names.sort_with((a, b) => a.outranks(b))
+  names
+}
+
+// Returns the `count` highest-standing eligibles, or all of them if there are fewer.
+pub fn Register.top(self, count: Size) -> List<Eligible> {
+  claim result.size == min(count, @eligibles.size)
+  claim every name in result { @lists(name) }
+  claim is_in_rank_order(result)
+
+  // Nobody is left off in favor of someone who stands lower.
+  claim every _, eligible in @eligibles {
+    result.has(eligible) or every name in result { name.outranks(eligible) }
+  }
+
+  var names = @ranked()
+  names.truncate(count)
+  names
+}
