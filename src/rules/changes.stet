@@ -1,0 +1,17 @@
+// What staff can change, and why a change may be refused.
+pub module
+
+import ./fields { CandidateId, Line, RegisterId }
+import ./ranking { Eligible }
+
+// The journal saves these, so a later version has to go on accepting those that this one did.
+pub type Change =
+  | create(register: RegisterId, title: Line)
+  | add(register: RegisterId, eligible: Eligible)
+  | strike(register: RegisterId, candidate: CandidateId, reason: Line)
+
+pub type Refusal =
+  | no_such_register(RegisterId)
+  | register_exists(RegisterId)
+  | already_on_register(CandidateId)
+  | not_on_register(CandidateId)
