@@ -6,3 +6,6 @@ limits src/main.stet
 
 // Ranking, certificates and selections. This layer can't reach files, the clock or the terminal.
 folder src/rules restricted
+
+// The journal. It's trusted because server/wal can't be imported otherwise.
+folder src/storage trusted

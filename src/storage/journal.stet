@@ -1,0 +1,100 @@
+// The journal holds every change that the office has made, and is all that's saved. It's never
+// checkpointed, since an appeal may need any entry.
+pub module
+
+import bytes { Bytes }
+import error
+import io
+import rules/changes { Change }
+import rules/office { Office }
+import server/wal
+
+const log_name = "journal"
+
+pub data Entry { at: Moment, change: Change }
+
+pub Entry is Bytes { is_saved = true }
+
+pub type JournalError =
+  | missing
+  | unreadable(error.Error)
+  | not_saved(error.Error)
+  | maybe_saved(error.Error)
+
+// Makes an empty journal in `folder`, unless it has one.
+pub fn init(folder: Path) {
+  io.make_private_folders(folder)
+  _lock = io.lock("{folder}/")
+  if exists(folder) { return }
+  _ = wal.open_blocking(folder, log_name, _ => true) catch e { fail JournalError.not_saved(e) }
+}
+
+// Rebuilds the office, and gives it to `look` along with the entries that it was built from.
+pub fn read<R: Owned, E>(folder: Path, look: fn(Office, [Entry]) -> R fails E) -> R {
+  if not exists(folder) { fail JournalError.missing }
+  _lock = io.lock("{folder}/", shared: true)
+
+  var office = Office.new(), entries = List<Entry>()
+  wal.read(folder, log_name, record => {
+    entries.push(replay(edit office, record) else return false)
+    true
+  }) catch e {
+    fail JournalError.unreadable(e)
+  }
+
+  look(office, entries)
+}
+
+// Rebuilds the office, asks `propose` for a change, and saves that if the rules accept it. Other
+// commands wait meanwhile, so the change is judged against every entry that comes before it.
+pub fn commit<E>(folder: Path, propose: fn(Office) -> Change fails E) -> Change {
+  // Only a change that the rules accepted is written, and none is confirmed until it's on disk.
+  claim before append(_, change) {
+    last Office.apply(_, applied) returned _ and applied == change
+  }
+
+  claim if succeeds {
+    append(change: result) returned _ and wal.BlockingLog.append returned _
+  }
+
+  claim never uses wal.BlockingLog.append except [append]
+
+  if not exists(folder) { fail JournalError.missing }
+  _lock = io.lock("{folder}/")
+
+  var office = Office.new()
+  var log = wal.open_blocking(
+    folder,
+    log_name,
+    record => replay(edit office, record) is not none,
+  ) catch e {
+    fail JournalError.unreadable(e)
+  }
+
+  // Applying before saving is safe, because this office is thrown away if the save fails.
+  change = propose(office)
+  office.apply(change)
+  append(edit log, change)
+  change
+}
+
+// The log would make a new journal in any folder, and so hide a mistyped path.
+fn exists(folder: Path) -> Bool {
+  io.exists("{folder}/{log_name}.0") or io.exists("{folder}/{log_name}.1")
+}
+
+// Returns none for a record that can't be read, or that the rules refuse. Either stops the replay.
+fn replay(edit office: Office, record: [u8]) -> Entry? {
+  entry = try bytes.try_decode<Entry>(record)
+  office.apply(entry.change) catch _ { return none }
+  entry
+}
+
+fn append(edit log: wal.BlockingLog, change: Change) {
+  log.append(bytes.encode(Entry { at: Clock.now(), change })) catch e {
+    fail if e.had_no_effect() { JournalError.not_saved(e) } else { JournalError.maybe_saved(e) }
+  }
+}
+
+// An entry reads back exactly as it was written.
+claim every entry: Entry { bytes.try_decode<Entry>(bytes.encode(entry)) == entry }
