@@ -2,10 +2,14 @@ stet 55 sha384:26ddffcae810c9e652173bd82c143449b901fbec22662ef3d37be99e9c436ea6b
 
 // All that this program may access. If its code needs more, stet check says what to add.
 limits src/main.stet
-  may read args
+  may edit $1
+  only src/storage/ may use files
 
 // Ranking, certificates and selections. This layer can't reach files, the clock or the terminal.
 folder src/rules restricted
 
 // The journal. It's trusted because server/wal can't be imported otherwise.
 folder src/storage trusted
+
+// The staff command: its options, its reports and its messages.
+folder src/command trusted

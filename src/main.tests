@@ -1,81 +1,69 @@
-// These tests run the real main on a simulated machine. Add your spec's examples here.
-import tasks
-import server/scenarios { CommandResult, check_concurrent, run_command, start_command }
+// These tests run the real main on a simulated machine. Each command replays the journal.
+import server/scenarios { CommandResult, run_command }
+import ./sessions { expect_refusal, run, set_up_clerks }
 
-// Runs a test's commands on a machine that starts with these files.
-fn with_tool(scene: fn()) {
-  scenarios.run(main, autostart: false, files: [("in", "a\nb\n")], scene)
-}
-
-// Commands that may run at the same time on the same files. List every command that writes, and one
-// that reads. The test pauses one command at each of its file operations in turn, and runs the
-// other meanwhile. If two runs never share a file, delete this table and its test.
-table Concurrent | arguments: Str {
-  read           | "in"
-}
-
-test "two commands at once act as if one ran after the other" (
-  first: Concurrent,
-  second: Concurrent,
-) with scenarios {
-  // `busy` lists the messages with which a command refuses to run beside another on purpose.
-  with_tool(() => check_concurrent(first.arguments, second.arguments, busy: ["it's busy"]))
-}
-
-// A test like this one suits a command that writes files. It tries a kill, a power loss and a
-// failing disk at each of the command's file operations, and then runs the command again. `reads`
-// are commands that print the state. Without them, it compares the files.
-//
-//   test "whatever fails, the state is the old one or the new one" with scenarios {
-//     with_tool(() => check_all_or_nothing("append in c", reads: ["show c"]))
-//   }
-
-// The generated input uses only a few words, so that the same word often appears more than once.
-table Word | text: Str {
-  a        | "a"
-  b        | "b"
-  blank    | ""
-}
-
-// Replace this with a model of your spec: work out the answer in a slow and obvious way, and
-// compare the whole output.
-test "matches a simple model" (words: List<Word>, ends_with_newline: Bool) with scenarios {
-  var input = words.map(word => word.text).join("\n")
-  if ends_with_newline { input += "\n" }
-  expected = input  // Compute this from `words`, as the spec describes.
-  with_tool(() => {
-    expect run_command("", input: input) == CommandResult { stdout: expected }
+fn with_clerks(scene: fn()) {
+  scenarios.run(main, autostart: false, () => {
+    set_up_clerks()
+    scene()
   })
 }
 
-// Changes one byte of a valid input, or truncates the input there. A loop that stops making
-// progress runs into the limits and fails this test.
-test "damaged input doesn't hang the program" (position: u16, new_byte: u8?) {
-  var input = copy "a\nb\n".bytes  // Use an input that has every part of your format in it.
-  index = Int(position) % input.size
-  if new_byte is some(byte) { input[index] = byte } else { input.truncate(index) }
-  _ = tasks.isolated(
-    limits: tasks.Limits { cpu: :total(1s), memory: 1 << 28 },
-    () => sample.process(input).size,
+test "a register is printed in rank order" with scenarios {
+  with_clerks(() => {
+    expect run("list clerk") == """
+      Rank  Id   Score  Preference  Applied     Name
+         1  ann  95.00  -           2026-11-04  Ann Ash
+         2  bob  90.00  CP          2026-11-03  Bob Bay
+         3  cal  90.00  -           2026-11-02  Cal Cho
+         4  dee  80.50  -           2026-11-01  Dee Day
+
+      """
+  })
+}
+
+test "a strike lasts, and running init again loses nothing" with scenarios {
+  with_clerks(() => {
+    expect run("strike clerk ann --reason 'Moved away'") == "Struck ann from clerk.\n"
+    expect run("init") == "The journal is ready.\n"
+    expect run("registers") == "Register  Eligibles  Title\nclerk             3  Clerk II\n"
+    expect_refusal("strike clerk ann --reason Again", "ann isn't on the register")
+  })
+}
+
+test "a change to a register says why it's refused" with scenarios {
+  with_clerks(() => {
+    expect_refusal("create clerk --title Again", "register clerk already exists")
+    expect_refusal("list typist", "there's no register typist")
+    expect_refusal(
+      "add clerk ann --name Ann --score 1 --applied 2026-01-01",
+      "ann is already on the register",
+    )
+  })
+}
+
+test "a bad value exits with 2" with scenarios {
+  arguments = each(
+    "eve --name Eve --score -1 --applied 2026-01-01",
+    "eve --name Eve --score 90.001 --applied 2026-01-01",
+    "eve --name Eve --score 90 --score 91 --applied 2026-01-01",
+    "eve --name Eve --score 90 --applied 2026-02-30",
+    "eve --name Eve --score 90 --applied 2026-01-01 --preference yes",
+    "eve --name 'Eve\nForged' --score 90 --applied 2026-01-01",
+    "'e v e' --name Eve --score 90 --applied 2026-01-01",
   )
-}
 
-// Write one line for each case. Keep long output in a file:
-// `const expected: [u8] = embed "../test/a.out"`.
-test "the spec's examples, and each exit code" with scenarios {
-  with_tool(() => {
-    expect run_command("in") == CommandResult { stdout: "a\nb\n" }
-    expect run_command("x")
-      == CommandResult { exit_code: 2, stderr: "program: \"x\": no such file or folder\n" }
-    expect run_command("--help").stdout.contains("usage")
+  with_clerks(() => {
+    expect run_command("data add clerk {arguments}").exit_code == 2
   })
 }
 
-// To choose another code, print with `io.write_stdout`.
-test "a reader that goes away ends the tool with 141" with scenarios {
-  with_tool(() => {
-    process = start_command("in")
-    process.close_output()
-    expect process.wait_for_exit(1m) == 141
+test "a mistyped folder exits with 3" with scenarios {
+  with_clerks(() => {
+    expect run_command("dada {each("registers", "create typist --title Typist")}")
+      == CommandResult {
+        exit_code: 3,
+        stderr: "eligibles: that folder has no journal (`init` starts one)\n",
+      }
   })
 }

@@ -1,0 +1,39 @@
+// The command line. The comments on the fields and cases are its help.
+pub module
+
+import cli
+import time
+import rules/fields { CandidateId, Line, RegisterId, Score }
+import rules/ranking { Preference }
+
+// Keeps registers of eligibles, and the certificates that are issued from them.
+pub data Options {
+  folder: cli.File,  // the folder that holds the journal
+  command: Command,
+}
+
+pub type Command =
+  | init                                                       // start a journal in DIR
+  | create(register: RegisterId, Create)                       // start a register
+  | add(register: RegisterId, candidate: CandidateId, Add)     // put a candidate on a register
+  | strike(register: RegisterId, candidate: CandidateId, Why)  // take a candidate off a register
+  | registers                                                  // print the registers
+  | list(register: RegisterId)                                 // print a register in rank order
+
+pub data Create {
+  title: Line,  // the examination or the position
+}
+
+pub data Add {
+  name: Line,
+  score: Score,             // the final score, including any preference points
+  applied: time.Date,       // the date of application, as in 2026-11-30, which breaks ties
+  preference: Preference?,  // the category of veterans' preference
+}
+
+pub data Why {
+  reason: Line,  // for the record
+}
+
+pub Options is cli.Cli { folder as "DIR", command as "COMMAND" }
+Add is cli.Cli { applied as "--applied DATE", preference as "--preference" }

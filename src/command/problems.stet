@@ -1,0 +1,34 @@
+// What the command says when it fails.
+import io
+import system
+import rules/changes { Refusal }
+import storage/journal { JournalError }
+
+pub table Exit   | code: u8 {
+  refused        | 1
+  journal_failed | 3  // The journal couldn't be used, and nothing was changed.
+  uncertain      | 4  // The change may or may not have been saved.
+}
+
+pub fn report(exit: Exit, message: Str) -> u8 {
+  io.report(exit.code, "eligibles: {system.unquoted_line(message)}")
+}
+
+pub fn report_journal_error(problem: JournalError) -> u8 {
+  match problem {
+    :missing => report(:journal_failed, "that folder has no journal (`init` starts one)")
+    :unreadable(e) => report(:journal_failed, "the journal can't be read: {e.operator_message()}")
+    :not_saved(e) => report(:journal_failed, "nothing was saved: {e.operator_message()}")
+    :maybe_saved(e) =>
+      report(:uncertain, "the change may have been saved, so check: {e.operator_message()}")
+  }
+}
+
+pub fn explain(refusal: Refusal) -> Text {
+  match refusal {
+    :no_such_register(id) => "there's no register {id}"
+    :register_exists(id) => "register {id} already exists"
+    :already_on_register(id) => "{id} is already on the register"
+    :not_on_register(id) => "{id} isn't on the register"
+  }
+}

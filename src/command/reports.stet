@@ -1,0 +1,45 @@
+// What the command prints. Each function returns whole lines.
+import unicode
+import rules/changes { Change }
+import rules/office { Office }
+import rules/ranking { Eligible }
+
+pub fn confirmation(change: Change) -> Text {
+  match change {
+    :create(register, _) => "Created register {register}.\n"
+    :add(register, eligible) => "Added {eligible.id} to {register}.\n"
+    :strike(register, candidate, _) => "Struck {candidate} from {register}.\n"
+  }
+}
+
+pub fn registers(office: Office) -> Text {
+  var rows: List<List<Text>> = [["Register", "Eligibles", "Title"]]
+  for id, register in office.registers {
+    rows.push(["{id}", "{register.eligibles.size}", register.title])
+  }
+
+  unicode.format_table(rows, [:left, :right])
+}
+
+// `names` are in rank order.
+pub fn standings(names: [Eligible]) -> Text {
+  var rows: List<List<Text>> = [["Rank", "Id", "Score", "Preference", "Applied", "Name"]]
+  for index, eligible in names {
+    preference = if eligible.preference is some(category) {
+      category.name.upper_ascii()
+    } else {
+      "-"
+    }
+
+    rows.push([
+      "{index + 1}",
+      "{eligible.id}",
+      "{eligible.score}",
+      preference,
+      "{eligible.applied}",
+      eligible.name,
+    ])
+  }
+
+  unicode.format_table(rows, [:right, :left, :right])
+}

@@ -1,0 +1,54 @@
+// Runs one staff command against the journal.
+pub module
+
+import io
+import rules/changes { Change, Refusal }
+import rules/ranking { Eligible }
+import storage/journal { JournalError }
+import ./options { Command }
+import ./problems
+import ./reports
+
+// Returns the exit code.
+pub fn run(folder: Path, command: Command) -> u8 {
+  output = perform(folder, command) catch e {
+    return match e {
+      Refusal(refusal) => problems.report(:refused, problems.explain(refusal))
+      JournalError(problem) => problems.report_journal_error(problem)
+      io.Error(problem) => problems.report(:journal_failed, "{problem}")
+    }
+  }
+
+  // The journal is unlocked by now, so a slow reader of the output holds nobody up.
+  for line in output.lines() { Console.print(line) }
+  0
+}
+
+fn perform(folder: Path, command: Command) -> Text {
+  match command {
+    :init => {
+      journal.init(folder)
+      "The journal is ready.\n"
+    }
+    :create(register, create) => save(folder, :create(register, create.title))
+    :add(register, id, add) => {
+      eligible = Eligible {
+        id,
+        name: add.name,
+        score: add.score,
+        applied: add.applied,
+        preference: add.preference,
+      }
+
+      save(folder, :add(register, eligible))
+    }
+    :strike(register, candidate, why) => save(folder, :strike(register, candidate, why.reason))
+    :registers => journal.read(folder, (office, _) => reports.registers(office))
+    :list(id) =>
+      journal.read(folder, (office, _) => reports.standings(office.register(id).ranked()))
+  }
+}
+
+fn save(folder: Path, change: Change) -> Text {
+  reports.confirmation(journal.commit(folder, _ => change))
+}

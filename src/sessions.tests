@@ -1,0 +1,24 @@
+// Helpers for the tests that run the real command on a simulated machine.
+import server/scenarios { CommandResult, run_command }
+
+// Runs a command that has to succeed, and returns what it prints.
+pub fn run(command: Str) -> Text {
+  outcome = run_command("data {command}")
+  expect outcome == CommandResult { stdout: outcome.stdout }
+  outcome.stdout
+}
+
+pub fn expect_refusal(command: Str, message: Str) {
+  expect run_command("data {command}")
+    == CommandResult { exit_code: 1, stderr: "eligibles: {message}\n" }
+}
+
+// Makes a register that ranks Ann, Bob (a veteran), Cal and Dee.
+pub fn set_up_clerks() {
+  expect run_command("data init").exit_code == 0
+  _ = run("create clerk --title 'Clerk II'")
+  _ = run("add clerk dee --name 'Dee Day' --score 80.5 --applied 2026-11-01")
+  _ = run("add clerk cal --name 'Cal Cho' --score 90 --applied 2026-11-02")
+  _ = run("add clerk bob --name 'Bob Bay' --score 90 --applied 2026-11-03 --preference cp")
+  _ = run("add clerk ann --name 'Ann Ash' --score 95 --applied 2026-11-04")
+}
