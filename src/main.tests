@@ -67,3 +67,25 @@ test "a mistyped folder exits with 3" with scenarios {
       }
   })
 }
+
+test "a certificate has the top three names, and stays open until it's closed" with scenarios {
+  with_clerks(() => {
+    expect run("issue clerk c1 --to 'M. Gray'") == """
+      Issued certificate c1 from clerk to M. Gray.
+      Rank  Id   Score  Preference  Applied     Name
+         1  ann  95.00  -           2026-11-04  Ann Ash
+         2  bob  90.00  CP          2026-11-03  Bob Bay
+         3  cal  90.00  -           2026-11-02  Cal Cho
+
+      """
+    expect run("issue clerk c2 --to 'M. Gray' --names 4").contains("Dee Day")
+    expect run_command("data issue clerk c3 --to Gray --names 0").exit_code == 2
+    expect_refusal("issue clerk c1 --to Gray", "certificate c1 has already been issued")
+
+    expect run("return c1 --reason 'No funds'")
+      == "Closed certificate c1: returned unused (No funds)\n"
+    expect run("cancel c2 --reason Duplicate") == "Closed certificate c2: cancelled (Duplicate)\n"
+    expect_refusal("cancel c1 --reason Again", "certificate c1 is closed")
+    expect_refusal("cancel c3 --reason Unknown", "there's no certificate c3")
+  })
+}

@@ -3,7 +3,7 @@ pub module
 
 import cli
 import time
-import rules/fields { CandidateId, Line, RegisterId, Score }
+import rules/fields { CandidateId, CertificateId, Line, RegisterId, Score }
 import rules/ranking { Preference }
 
 // Keeps registers of eligibles, and the certificates that are issued from them.
@@ -13,12 +13,15 @@ pub data Options {
 }
 
 pub type Command =
-  | init                                                       // start a journal in DIR
-  | create(register: RegisterId, Create)                       // start a register
-  | add(register: RegisterId, candidate: CandidateId, Add)     // put a candidate on a register
+  | init  // start a journal in DIR
+  | create(register: RegisterId, Create)  // start a register
+  | add(register: RegisterId, candidate: CandidateId, Add)  // put a candidate on a register
   | strike(register: RegisterId, candidate: CandidateId, Why)  // take a candidate off a register
-  | registers                                                  // print the registers
-  | list(register: RegisterId)                                 // print a register in rank order
+  | issue(register: RegisterId, certificate: CertificateId, Issue)  // certify the top names
+  | return_unused(certificate: CertificateId, Why)  // close a certificate that wasn't used
+  | cancel(certificate: CertificateId, Why)  // close a certificate by withdrawing it
+  | registers  // print the registers
+  | list(register: RegisterId)  // print a register in rank order
 
 pub data Create {
   title: Line,  // the examination or the position
@@ -31,9 +34,18 @@ pub data Add {
   preference: Preference?,  // the category of veterans' preference
 }
 
+pub data Issue {
+  manager: Line,         // the hiring manager
+  names: NameCount = 3,  // how many names to certify
+}
+
+pub type NameCount = Size where it >= 1, "has to be at least 1"
+
 pub data Why {
   reason: Line,  // for the record
 }
 
 pub Options is cli.Cli { folder as "DIR", command as "COMMAND" }
+Command is cli.Cli { return_unused as "return" }
+Issue is cli.Cli { manager as "--to MANAGER" }
 Add is cli.Cli { applied as "--applied DATE", preference as "--preference" }

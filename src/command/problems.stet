@@ -30,5 +30,11 @@ pub fn explain(refusal: Refusal) -> Text {
     :register_exists(id) => "register {id} already exists"
     :already_on_register(id) => "{id} is already on the register"
     :not_on_register(id) => "{id} isn't on the register"
+    :register_is_empty(id) => "register {id} has nobody to certify"
+    :no_such_certificate(id) => "there's no certificate {id}"
+    :certificate_exists(id) => "certificate {id} has already been issued"
+    :certificate_is_closed(id) => "certificate {id} is closed"
+    :certified_differently(id, certificate) =>
+      "{id} is on certificate {certificate} with other details, so close that first"
   }
 }

@@ -1,5 +1,6 @@
 // What the command prints. Each function returns whole lines.
 import unicode
+import rules/certificate { Outcome }
 import rules/changes { Change }
 import rules/office { Office }
 import rules/ranking { Eligible }
@@ -9,6 +10,17 @@ pub fn confirmation(change: Change) -> Text {
     :create(register, _) => "Created register {register}.\n"
     :add(register, eligible) => "Added {eligible.id} to {register}.\n"
     :strike(register, candidate, _) => "Struck {candidate} from {register}.\n"
+    :issue(certificate) =>
+      "Issued certificate {certificate.id} from {certificate.register} to {certificate.manager}.\n"
+        + standings(certificate.names)
+    :close(id, outcome) => "Closed certificate {id}: {outcome_text(outcome)}\n"
+  }
+}
+
+fn outcome_text(outcome: Outcome) -> Text {
+  match outcome {
+    :returned(reason) => "returned unused ({reason})"
+    :cancelled(reason) => "cancelled ({reason})"
   }
 }
 

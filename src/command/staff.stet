@@ -43,6 +43,11 @@ fn perform(folder: Path, command: Command) -> Text {
       save(folder, :add(register, eligible))
     }
     :strike(register, candidate, why) => save(folder, :strike(register, candidate, why.reason))
+    :issue(register, id, issue) => reports.confirmation(journal.commit(folder, office => {
+      :issue(office.draft(id, register, issue.manager, issue.names))
+    }))
+    :return_unused(id, why) => save(folder, :close(id, :returned(why.reason)))
+    :cancel(id, why) => save(folder, :close(id, :cancelled(why.reason)))
     :registers => journal.read(folder, (office, _) => reports.registers(office))
     :list(id) =>
       journal.read(folder, (office, _) => reports.standings(office.register(id).ranked()))

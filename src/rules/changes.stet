@@ -1,7 +1,8 @@
 // What staff can change, and why a change may be refused.
 pub module
 
-import ./fields { CandidateId, Line, RegisterId }
+import ./certificate { Certificate, Outcome }
+import ./fields { CandidateId, CertificateId, Line, RegisterId }
 import ./ranking { Eligible }
 
 // The journal saves these, so a later version has to go on accepting those that this one did.
@@ -9,9 +10,16 @@ pub type Change =
   | create(register: RegisterId, title: Line)
   | add(register: RegisterId, eligible: Eligible)
   | strike(register: RegisterId, candidate: CandidateId, reason: Line)
+  | issue(Certificate)
+  | close(certificate: CertificateId, outcome: Outcome)
 
 pub type Refusal =
   | no_such_register(RegisterId)
   | register_exists(RegisterId)
   | already_on_register(CandidateId)
   | not_on_register(CandidateId)
+  | register_is_empty(RegisterId)
+  | no_such_certificate(CertificateId)
+  | certificate_exists(CertificateId)
+  | certificate_is_closed(CertificateId)
+  | certified_differently(CandidateId, CertificateId)

@@ -2,27 +2,94 @@
 // a command and when the journal is replayed, so the two can't disagree.
 pub module
 
+import ./certificate { Certificate, ClosedCertificate, OpenCertificate, Outcome }
 import ./changes { Change, Refusal }
-import ./fields { CandidateId, Line, RegisterId }
+import ./fields { CandidateId, CertificateId, Line, RegisterId }
 import ./ranking { Eligible }
 import ./register { Register }
 
-pub type Office { pub readonly registers: Map<RegisterId, Register> }
+pub type Office {
+  pub readonly registers: Map<RegisterId, Register>,
+  pub readonly open: Map<CertificateId, OpenCertificate>,
+  pub readonly closed: Map<CertificateId, ClosedCertificate>,
+}
+  claim every id, _ in @open { not @closed.has(id) }
 
-pub fn Office.new() -> Office { Office { registers: Map() } }
+  // An open certificate stays as it was issued, and stops being open only by being closed.
+  claim every method {
+    every id, was in old @open {
+      if @open.has(id) {
+        @open[id].certificate == was.certificate
+      } else {
+        @closed.has(id) and @closed[id].certificate == was.certificate
+      }
+    }
+  }
+
+  // A closed certificate never changes.
+  claim every method {
+    every id, was in old @closed { @closed.has(id) and identical(@closed[id], was) }
+  }
+
+// Gives `work` an empty office. This is the only place where certificates are carried over, so
+// anywhere else the compiler makes code close a certificate or keep it.
+pub fn session<R: Owned, E>(work: fn(edit Office) -> R fails E) -> R fails E {
+  var office = Office { registers: Map(), open: Map(), closed: Map() }
+  answer = work(edit office) catch e {
+    office.end_session()
+    fail e
+  }
+
+  office.end_session()
+  answer
+}
+
+fn Office.end_session(take self) {
+  Office { open, .. } = take self
+  for _, outstanding in take open { outstanding.carry_over() }
+}
 
 pub fn Office.register(self, id: RegisterId) -> read Register fails Refusal {
   @registers.get(id) else fail Refusal.no_such_register(id)
+}
+
+// Drafts a certificate of the register's top `count` names, for `apply` to issue. The journal saves
+// those names, so a certificate stays what it was even if a later version ranks differently.
+pub fn Office.draft(
+  self,
+  id: CertificateId,
+  register: RegisterId,
+  manager: Line,
+  count: Size,
+) -> Certificate fails Refusal {
+  claim fails == not @registers.has(register)
+  claim if succeeds {
+    result.register == register and result.names == @registers[register].top(count)
+  }
+
+  Certificate { id, register, manager, names: @register(register).top(count) }
 }
 
 pub fn Office.apply(edit self, change: Change) fails Refusal {
   // A change that's refused leaves no trace.
   claim if fails { identical(self, old self) }
 
+  // An open certificate can always be closed, whatever has happened to the names on it.
+  claim if change is :close(id, :returned(_) | :cancelled(_)) { succeeds == (old @open).has(id) }
+  claim if succeeds and change is :issue(issued) {
+    @open.has(issued.id) and @open[issued.id].certificate == issued
+  }
+
+  claim if succeeds and change is :close(id, outcome) {
+    @closed.has(id) and @closed[id].outcome == outcome
+  }
+
   match change {
     :create(register, title) => @create(register, title)
     :add(register, eligible) => @add(register, eligible)
     :strike(register, candidate, _) => @strike(register, candidate)
+    :issue(certificate) => @issue(certificate)
+    :close(id, outcome) => @close(id, outcome)
   }
 }
 
@@ -33,10 +100,43 @@ fn Office.create(edit self, id: RegisterId, title: Line) {
 
 fn Office.add(edit self, id: RegisterId, eligible: Eligible) {
   if @register(id).eligibles.has(eligible.id) { fail Refusal.already_on_register(eligible.id) }
+
+  // Otherwise a manager would choose by a score or a preference that is known to be wrong.
+  for _, outstanding in @open {
+    certificate = outstanding.certificate
+    if certificate.register == id
+        and certificate.names.any(name => name.id == eligible.id and name != eligible) {
+      fail Refusal.certified_differently(eligible.id, certificate.id)
+    }
+  }
+
   @registers[id].add(eligible)
 }
 
 fn Office.strike(edit self, id: RegisterId, candidate: CandidateId) {
   if not @register(id).eligibles.has(candidate) { fail Refusal.not_on_register(candidate) }
   @registers[id].remove(candidate)
+}
+
+fn Office.issue(edit self, certificate: Certificate) {
+  id = certificate.id
+  if @open.has(id) or @closed.has(id) { fail Refusal.certificate_exists(id) }
+  register = @register(certificate.register)
+  if certificate.names.is_empty() { fail Refusal.register_is_empty(certificate.register) }
+  for name in certificate.names {
+    if not register.lists(name) { fail Refusal.not_on_register(name.id) }
+  }
+
+  none = @open.put(id, OpenCertificate.new(certificate)) else panic("the id was free")
+}
+
+fn Office.close(edit self, id: CertificateId, outcome: Outcome) {
+  @check_open(id)
+  outstanding = @open.swap_remove(id) else panic("it was open")
+  @closed[id] = outstanding.close(outcome)
+}
+
+fn Office.check_open(self, id: CertificateId) {
+  if @closed.has(id) { fail Refusal.certificate_is_closed(id) }
+  if not @open.has(id) { fail Refusal.no_such_certificate(id) }
 }

@@ -1,6 +1,8 @@
 import ./samples { nonveteran, veteran }
 
 const clerk = RegisterId("clerk")
+const first = CertificateId("first")
+const second = CertificateId("second")
 const ann = nonveteran("ann", 95)
 const bob = veteran("bob", 90)
 const cal = nonveteran("cal", 90)
@@ -8,10 +10,15 @@ const dee = nonveteran("dee", 80)
 
 // Runs a test on an office whose one register ranks Ann, Bob (a veteran), Cal and Dee.
 fn with_office<E>(scene: fn(edit Office) fails E) {
-  var office = Office.new()
-  office.apply(:create(clerk, "Clerk"))
-  for eligible in [dee, cal, bob, ann] { office.apply(:add(clerk, eligible)) }
-  scene(edit office)
+  session((edit office) => {
+    office.apply(:create(clerk, "Clerk"))
+    for eligible in [dee, cal, bob, ann] { office.apply(:add(clerk, eligible)) }
+    scene(edit office)
+  })
+}
+
+fn issue(edit office: Office, id: CertificateId, count: Size) {
+  office.apply(:issue(office.draft(id, clerk, "M. Gray", count)))
 }
 
 test "a register has to be created, once, before it's used" {
@@ -41,5 +48,52 @@ test "an entry is corrected by striking it and adding it again" {
     expect office.apply(:strike(clerk, dee.id, "wrong score")) fails :not_on_register(_)
     office.apply(:add(clerk, nonveteran("dee", 99)))
     expect office.register(clerk).ranked() == [nonveteran("dee", 99), ann, bob, cal]
+  })
+}
+
+test "a certificate keeps the names that it was issued with" {
+  with_office((edit office) => {
+    issue(edit office, first, 3)
+    office.apply(:strike(clerk, ann.id, "moved"))
+    issue(edit office, second, 9)
+    expect office.open[first].certificate.names == [ann, bob, cal]
+    expect office.open[second].certificate.names == [bob, cal, dee]
+  })
+}
+
+test "a certificate is closed once, and its id is never used again" {
+  outcome = each(Outcome.returned("no funds"), Outcome.cancelled("issued in error"))
+  with_office((edit office) => {
+    expect office.apply(:close(first, outcome)) fails :no_such_certificate(_)
+    issue(edit office, first, 3)
+    expect issue(edit office, first, 3) fails :certificate_exists(_)
+
+    office.apply(:close(first, outcome))
+    expect office.open.is_empty() and office.closed[first].outcome == outcome
+    expect office.apply(:close(first, outcome)) fails :certificate_is_closed(_)
+    expect issue(edit office, first, 3) fails :certificate_exists(_)
+    expect office.register(clerk).ranked() == [ann, bob, cal, dee]
+  })
+}
+
+test "a certificate needs names, and they have to be on the register" {
+  with_office((edit office) => {
+    stale = office.draft(first, clerk, "M. Gray", 3)
+    for name in [ann, bob, cal, dee] { office.apply(:strike(clerk, name.id, "moved")) }
+    expect issue(edit office, first, 3) fails :register_is_empty(_)
+    expect office.apply(:issue(stale)) fails :not_on_register(_)
+  })
+}
+
+test "someone on an open certificate can be restored, but not with other details" {
+  with_office((edit office) => {
+    issue(edit office, first, 3)
+    office.apply(:strike(clerk, cal.id, "in error"))
+    office.apply(:add(clerk, cal))
+
+    office.apply(:strike(clerk, cal.id, "has a preference"))
+    expect office.apply(:add(clerk, veteran("cal", 90))) fails :certified_differently(_, _)
+    office.apply(:close(first, :cancelled("Cal has a preference")))
+    office.apply(:add(clerk, veteran("cal", 90)))
   })
 }

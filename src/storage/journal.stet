@@ -6,7 +6,7 @@ import bytes { Bytes }
 import error
 import io
 import rules/changes { Change }
-import rules/office { Office }
+import rules/office { Office, session }
 import server/wal
 
 const log_name = "journal"
@@ -34,15 +34,17 @@ pub fn read<R: Owned, E>(folder: Path, look: fn(Office, [Entry]) -> R fails E) -
   if not exists(folder) { fail JournalError.missing }
   _lock = io.lock("{folder}/", shared: true)
 
-  var office = Office.new(), entries = List<Entry>()
-  wal.read(folder, log_name, record => {
-    entries.push(replay(edit office, record) else return false)
-    true
-  }) catch e {
-    fail JournalError.unreadable(e)
-  }
+  session((edit office) => {
+    var entries = List<Entry>()
+    wal.read(folder, log_name, record => {
+      entries.push(replay(edit office, record) else return false)
+      true
+    }) catch e {
+      fail JournalError.unreadable(e)
+    }
 
-  look(office, entries)
+    look(office, entries)
+  })
 }
 
 // Rebuilds the office, asks `propose` for a change, and saves that if the rules accept it. Other
@@ -62,20 +64,21 @@ pub fn commit<E>(folder: Path, propose: fn(Office) -> Change fails E) -> Change 
   if not exists(folder) { fail JournalError.missing }
   _lock = io.lock("{folder}/")
 
-  var office = Office.new()
-  var log = wal.open_blocking(
-    folder,
-    log_name,
-    record => replay(edit office, record) is not none,
-  ) catch e {
-    fail JournalError.unreadable(e)
-  }
+  session((edit office) => {
+    var log = wal.open_blocking(
+      folder,
+      log_name,
+      record => replay(edit office, record) is not none,
+    ) catch e {
+      fail JournalError.unreadable(e)
+    }
 
-  // Applying before saving is safe, because this office is thrown away if the save fails.
-  change = propose(office)
-  office.apply(change)
-  append(edit log, change)
-  change
+    // Applying before saving is safe, because this office is thrown away if the save fails.
+    change = propose(office)
+    office.apply(change)
+    append(edit log, change)
+    change
+  })
 }
 
 // The log would make a new journal in any folder, and so hide a mistyped path.
