@@ -89,3 +89,16 @@ test "a certificate has the top three names, and stays open until it's closed" w
     expect_refusal("cancel c3 --reason Unknown", "there's no certificate c3")
   })
 }
+
+const bob_is_passed_over = "that selects a nonveteran over a higher-standing preference eligible with no approved objection: bob"
+
+test "a selection that passes over a veteran is refused, and a fair one is recorded"
+    with scenarios {
+  with_clerks(() => {
+    _ = run("issue clerk c1 --to 'M. Gray'")
+    expect run_command("data select c1").exit_code == 2
+    expect_refusal("select c1 cal", bob_is_passed_over)
+    expect run("select c1 cal bob") == "Closed certificate c1: selected cal, bob\n"
+    expect run("registers") == "Register  Eligibles  Title\nclerk             2  Clerk II\n"
+  })
+}

@@ -3,6 +3,7 @@ pub module
 
 import cli
 import time
+import rules/certificate { Selections }
 import rules/fields { CandidateId, CertificateId, Line, RegisterId, Score }
 import rules/ranking { Preference }
 
@@ -18,6 +19,7 @@ pub type Command =
   | add(register: RegisterId, candidate: CandidateId, Add)  // put a candidate on a register
   | strike(register: RegisterId, candidate: CandidateId, Why)  // take a candidate off a register
   | issue(register: RegisterId, certificate: CertificateId, Issue)  // certify the top names
+  | select(certificate: CertificateId, candidates: Selections)  // close a certificate by hiring
   | return_unused(certificate: CertificateId, Why)  // close a certificate that wasn't used
   | cancel(certificate: CertificateId, Why)  // close a certificate by withdrawing it
   | registers  // print the registers

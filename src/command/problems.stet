@@ -3,6 +3,7 @@ import io
 import system
 import rules/changes { Refusal }
 import storage/journal { JournalError }
+import ./reports
 
 pub table Exit   | code: u8 {
   refused        | 1
@@ -36,5 +37,8 @@ pub fn explain(refusal: Refusal) -> Text {
     :certificate_is_closed(id) => "certificate {id} is closed"
     :certified_differently(id, certificate) =>
       "{id} is on certificate {certificate} with other details, so close that first"
+    :not_on_certificate(id) => "{id} isn't on the certificate"
+    :selected_twice(id) => "{id} is named twice"
+    :passes_over(ids) => "that selects a nonveteran over a higher-standing preference eligible with no approved objection: {reports.id_list(ids)}"
   }
 }

@@ -2,6 +2,7 @@
 import unicode
 import rules/certificate { Outcome }
 import rules/changes { Change }
+import rules/fields { CandidateId }
 import rules/office { Office }
 import rules/ranking { Eligible }
 
@@ -19,10 +20,13 @@ pub fn confirmation(change: Change) -> Text {
 
 fn outcome_text(outcome: Outcome) -> Text {
   match outcome {
+    :selected(chosen) => "selected {id_list(chosen)}"
     :returned(reason) => "returned unused ({reason})"
     :cancelled(reason) => "cancelled ({reason})"
   }
 }
+
+pub fn id_list(ids: [CandidateId]) -> Text { ids.map(id => "{id}").join(", ") }
 
 pub fn registers(office: Office) -> Text {
   var rows: List<List<Text>> = [["Register", "Eligibles", "Title"]]

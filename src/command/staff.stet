@@ -46,6 +46,7 @@ fn perform(folder: Path, command: Command) -> Text {
     :issue(register, id, issue) => reports.confirmation(journal.commit(folder, office => {
       :issue(office.draft(id, register, issue.manager, issue.names))
     }))
+    :select(id, chosen) => save(folder, :close(id, :selected(chosen)))
     :return_unused(id, why) => save(folder, :close(id, :returned(why.reason)))
     :cancel(id, why) => save(folder, :close(id, :cancelled(why.reason)))
     :registers => journal.read(folder, (office, _) => reports.registers(office))

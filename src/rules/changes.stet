@@ -23,3 +23,6 @@ pub type Refusal =
   | certificate_exists(CertificateId)
   | certificate_is_closed(CertificateId)
   | certified_differently(CandidateId, CertificateId)
+  | not_on_certificate(CandidateId)
+  | selected_twice(CandidateId)
+  | passes_over(List<CandidateId>)

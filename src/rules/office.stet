@@ -84,6 +84,17 @@ pub fn Office.apply(edit self, change: Change) fails Refusal {
     @closed.has(id) and @closed[id].outcome == outcome
   }
 
+  // Whoever is selected was on the certificate and still on its register, and now leaves the
+  // register.
+  claim if succeeds and change is :close(id, :selected(chosen)) {
+    certificate = @closed[id].certificate
+    every candidate in chosen {
+      certificate.names.any(name => name.id == candidate)
+        and (old @registers)[certificate.register].eligibles.has(candidate)
+        and not @registers[certificate.register].eligibles.has(candidate)
+    }
+  }
+
   match change {
     :create(register, title) => @create(register, title)
     :add(register, eligible) => @add(register, eligible)
@@ -115,7 +126,7 @@ fn Office.add(edit self, id: RegisterId, eligible: Eligible) {
 
 fn Office.strike(edit self, id: RegisterId, candidate: CandidateId) {
   if not @register(id).eligibles.has(candidate) { fail Refusal.not_on_register(candidate) }
-  @registers[id].remove(candidate)
+  @registers[id].remove([candidate])
 }
 
 fn Office.issue(edit self, certificate: Certificate) {
@@ -132,8 +143,34 @@ fn Office.issue(edit self, certificate: Certificate) {
 
 fn Office.close(edit self, id: CertificateId, outcome: Outcome) {
   @check_open(id)
+  if outcome is :selected(chosen) {
+    @check_selection(id, chosen)
+    @registers[@open[id].certificate.register].remove(chosen)
+  }
+
   outstanding = @open.swap_remove(id) else panic("it was open")
   @closed[id] = outstanding.close(outcome)
+}
+
+fn Office.check_selection(self, id: CertificateId, chosen: [CandidateId]) {
+  claim if succeeds {
+    every candidate in chosen {
+      @open[id].certificate.names.any(name => name.id == candidate)
+        and @registers[@open[id].certificate.register].eligibles.has(candidate)
+    }
+  }
+
+  certificate = @open[id].certificate
+  register = @register(certificate.register)
+  for index, candidate in chosen {
+    if not register.lists(certificate.find(candidate)) { fail Refusal.not_on_register(candidate) }
+    if chosen[..index].has(candidate) { fail Refusal.selected_twice(candidate) }
+  }
+
+  veterans = @open[id].passed_over(chosen)
+  if not veterans.is_empty() {
+    fail Refusal.passes_over(veterans.map(veteran => veteran.id))
+  }
 }
 
 fn Office.check_open(self, id: CertificateId) {

@@ -21,6 +21,10 @@ fn issue(edit office: Office, id: CertificateId, count: Size) {
   office.apply(:issue(office.draft(id, clerk, "M. Gray", count)))
 }
 
+fn select(edit office: Office, id: CertificateId, chosen: [Eligible]) {
+  office.apply(:close(id, :selected(chosen.map(name => name.id))))
+}
+
 test "a register has to be created, once, before it's used" {
   with_office((edit office) => {
     typist = RegisterId("typist")
@@ -95,5 +99,53 @@ test "someone on an open certificate can be restored, but not with other details
     expect office.apply(:add(clerk, veteran("cal", 90))) fails :certified_differently(_, _)
     office.apply(:close(first, :cancelled("Cal has a preference")))
     office.apply(:add(clerk, veteran("cal", 90)))
+  })
+}
+
+test "a nonveteran can't be selected over a veteran who stands higher" {
+  with_office((edit office) => {
+    issue(edit office, first, 4)
+    expect select(edit office, first, [cal]) fails :passes_over([_])
+    expect select(edit office, first, [ann, dee]) fails :passes_over([_])
+    expect office.open.has(first) and office.register(clerk).ranked() == [ann, bob, cal, dee]
+  })
+}
+
+test "anyone else may be passed over, and a veteran who is selected too isn't" {
+  chosen: List<Eligible> = each([ann], [bob], [dee, bob])
+  with_office((edit office) => {
+    issue(edit office, first, 4)
+    select(edit office, first, chosen)
+    expect office.open.is_empty()
+    expect office.register(clerk).ranked()
+      == [ann, bob, cal, dee].filter(name => not chosen.has(name))
+  })
+}
+
+test "a veteran may be selected over another veteran" {
+  with_office((edit office) => {
+    office.apply(:add(clerk, veteran("eve", 70)))
+    issue(edit office, first, 5)
+    select(edit office, first, [veteran("eve", 70)])
+  })
+}
+
+test "striking a veteran doesn't clear the way for a nonveteran" {
+  with_office((edit office) => {
+    issue(edit office, first, 3)
+    office.apply(:strike(clerk, bob.id, "declined"))
+    expect select(edit office, first, [cal]) fails :passes_over(_)
+    expect select(edit office, first, [bob, cal]) fails :not_on_register(_)
+  })
+}
+
+test "a selection has to be from the certificate, and nobody is selected twice" {
+  with_office((edit office) => {
+    issue(edit office, first, 3)
+    issue(edit office, second, 3)
+    expect select(edit office, first, [bob, dee]) fails :not_on_certificate(_)
+    expect select(edit office, first, [ann, ann]) fails :selected_twice(_)
+    select(edit office, first, [ann])
+    expect select(edit office, second, [ann]) fails :not_on_register(_)
   })
 }

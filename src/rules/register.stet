@@ -12,7 +12,13 @@ internal fn Register.new(title: Line) -> Register { Register { title, eligibles:
 
 internal fn Register.add(edit self, eligible: Eligible) { @eligibles[eligible.id] = eligible }
 
-internal fn Register.remove(edit self, id: CandidateId) { @eligibles.swap_remove(id) }
+internal fn Register.remove(edit self, ids: [CandidateId]) {
+  claim every id: CandidateId {
+    @eligibles.get(id) == if ids.has(id) { none } else { (old @eligibles).get(id) }
+  }
+
+  for id in ids { @eligibles.swap_remove(id) }
+}
 
 // Returns whether this candidate is on the register, with exactly these details.
 pub fn Register.lists(self, eligible: Eligible) -> Bool { @eligibles.get(eligible.id) == eligible }

@@ -17,7 +17,7 @@ test "an empty register has no top" { expect register_of([]).top(3).is_empty() }
 
 test "someone who was removed isn't ranked" {
   var register = register_of([nonveteran("a", 90), veteran("b", 80), nonveteran("c", 70)])
-  register.remove(CandidateId("a"))
+  register.remove([CandidateId("a")])
   expect register.ranked() == [veteran("b", 80), nonveteran("c", 70)]
 }
 
