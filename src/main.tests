@@ -102,3 +102,19 @@ test "a selection that passes over a veteran is refused, and a fair one is recor
     expect run("registers") == "Register  Eligibles  Title\nclerk             2  Clerk II\n"
   })
 }
+
+test "a veteran is passed over once an objection is approved" with scenarios {
+  with_clerks(() => {
+    _ = run("issue clerk c1 --to 'M. Gray'")
+    expect run("object c1 bob --reason 'No license'")
+      == "Filed an objection to bob on certificate c1.\n"
+    expect run("deny c1 bob --by Hale --reason 'No evidence'")
+      == "The objection to bob on certificate c1 is denied.\n"
+    expect_refusal("select c1 cal", bob_is_passed_over)
+
+    _ = run("object c1 bob --reason 'License revoked'")
+    expect run("approve c1 bob --by Hale --reason Confirmed")
+      == "The objection to bob on certificate c1 is approved.\n"
+    expect run("select c1 cal") == "Closed certificate c1: selected cal\n"
+  })
+}

@@ -19,6 +19,9 @@ pub type Command =
   | add(register: RegisterId, candidate: CandidateId, Add)  // put a candidate on a register
   | strike(register: RegisterId, candidate: CandidateId, Why)  // take a candidate off a register
   | issue(register: RegisterId, certificate: CertificateId, Issue)  // certify the top names
+  | object(certificate: CertificateId, candidate: CandidateId, Why)  // ask to pass over a veteran
+  | approve(certificate: CertificateId, candidate: CandidateId, Rule)  // rule for an objection
+  | deny(certificate: CertificateId, candidate: CandidateId, Rule)  // rule against an objection
   | select(certificate: CertificateId, candidates: Selections)  // close a certificate by hiring
   | return_unused(certificate: CertificateId, Why)  // close a certificate that wasn't used
   | cancel(certificate: CertificateId, Why)  // close a certificate by withdrawing it
@@ -43,6 +46,11 @@ pub data Issue {
 
 pub type NameCount = Size where it >= 1, "has to be at least 1"
 
+pub data Rule {
+  official: Line,  // who made the ruling
+  reason: Line,    // for the record
+}
+
 pub data Why {
   reason: Line,  // for the record
 }
@@ -50,4 +58,5 @@ pub data Why {
 pub Options is cli.Cli { folder as "DIR", command as "COMMAND" }
 Command is cli.Cli { return_unused as "return" }
 Issue is cli.Cli { manager as "--to MANAGER" }
+Rule is cli.Cli { official as "--by OFFICIAL" }
 Add is cli.Cli { applied as "--applied DATE", preference as "--preference" }

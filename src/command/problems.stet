@@ -38,6 +38,10 @@ pub fn explain(refusal: Refusal) -> Text {
     :certified_differently(id, certificate) =>
       "{id} is on certificate {certificate} with other details, so close that first"
     :not_on_certificate(id) => "{id} isn't on the certificate"
+    :has_no_preference(id) => "{id} isn't a preference eligible, so no objection is needed"
+    :objection_is_pending(id) => "an objection to {id} is already waiting for a ruling"
+    :objection_is_approved(id) => "an objection to {id} has already been approved"
+    :no_pending_objection(id) => "no objection to {id} is waiting for a ruling"
     :selected_twice(id) => "{id} is named twice"
     :passes_over(ids) => "that selects a nonveteran over a higher-standing preference eligible with no approved objection: {reports.id_list(ids)}"
   }

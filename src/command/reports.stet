@@ -1,6 +1,6 @@
 // What the command prints. Each function returns whole lines.
 import unicode
-import rules/certificate { Outcome }
+import rules/certificate { Outcome, Ruling }
 import rules/changes { Change }
 import rules/fields { CandidateId }
 import rules/office { Office }
@@ -14,8 +14,15 @@ pub fn confirmation(change: Change) -> Text {
     :issue(certificate) =>
       "Issued certificate {certificate.id} from {certificate.register} to {certificate.manager}.\n"
         + standings(certificate.names)
+    :object(id, candidate, _) => "Filed an objection to {candidate} on certificate {id}.\n"
+    :rule(id, candidate, ruling) =>
+      "The objection to {candidate} on certificate {id} is {decision(ruling)}.\n"
     :close(id, outcome) => "Closed certificate {id}: {outcome_text(outcome)}\n"
   }
+}
+
+fn decision(ruling: Ruling) -> Str {
+  if ruling.is_approved { "approved" } else { "denied" }
 }
 
 fn outcome_text(outcome: Outcome) -> Text {

@@ -2,10 +2,11 @@
 pub module
 
 import io
+import rules/certificate { Ruling }
 import rules/changes { Change, Refusal }
 import rules/ranking { Eligible }
 import storage/journal { JournalError }
-import ./options { Command }
+import ./options { Command, Rule }
 import ./problems
 import ./reports
 
@@ -46,6 +47,9 @@ fn perform(folder: Path, command: Command) -> Text {
     :issue(register, id, issue) => reports.confirmation(journal.commit(folder, office => {
       :issue(office.draft(id, register, issue.manager, issue.names))
     }))
+    :object(id, candidate, why) => save(folder, :object(id, candidate, why.reason))
+    :approve(id, candidate, rule) => save(folder, :rule(id, candidate, ruling(rule, true)))
+    :deny(id, candidate, rule) => save(folder, :rule(id, candidate, ruling(rule, false)))
     :select(id, chosen) => save(folder, :close(id, :selected(chosen)))
     :return_unused(id, why) => save(folder, :close(id, :returned(why.reason)))
     :cancel(id, why) => save(folder, :close(id, :cancelled(why.reason)))
@@ -53,6 +57,10 @@ fn perform(folder: Path, command: Command) -> Text {
     :list(id) =>
       journal.read(folder, (office, _) => reports.standings(office.register(id).ranked()))
   }
+}
+
+fn ruling(rule: Rule, is_approved: Bool) -> Ruling {
+  Ruling { is_approved, official: rule.official, reason: rule.reason }
 }
 
 fn save(folder: Path, change: Change) -> Text {

@@ -16,12 +16,24 @@ pub data Certificate {
 pub type Selections = List<CandidateId> where it.size > 0, "needs at least one candidate"
 pub type Outcome = selected(Selections) | returned(reason: Line) | cancelled(reason: Line)
 
-// Code that holds one of these can't drop it. It has to `close` it, or `carry_over` at the very
-// end.
-pub unique type OpenCertificate { pub readonly certificate: Certificate } must finish
+pub data Ruling { is_approved: Bool, official: Line, reason: Line }
 
-pub type ClosedCertificate { pub readonly certificate: Certificate, pub readonly outcome: Outcome }
-  claim if @outcome is :selected(chosen) { is_fair(@certificate.names, chosen) }
+// Where the latest objection against each eligible stands. Earlier ones are only in the journal.
+pub type Objections = Map<CandidateId, ObjectionStatus>
+pub type ObjectionStatus = pending | approved | denied
+
+// Code can't drop one of these. It has to `close` it, or `carry_over` when the session ends.
+pub unique type OpenCertificate {
+  pub readonly certificate: Certificate,
+  pub readonly objections: Objections,
+} must finish
+
+pub type ClosedCertificate {
+  pub readonly certificate: Certificate,
+  pub readonly objections: Objections,
+  pub readonly outcome: Outcome,
+}
+  claim if @outcome is :selected(chosen) { is_fair(@certificate.names, @objections, chosen) }
 
   // The harm that the rule is there to prevent, said without the ranking.
   claim if @outcome is :selected(chosen) {
@@ -31,21 +43,21 @@ pub type ClosedCertificate { pub readonly certificate: Certificate, pub readonly
             and hired.preference is none
             and veteran.preference is not none
             and veteran.score >= hired.score {
-          chosen.has(veteran.id)
+          chosen.has(veteran.id) or @objections.get(veteran.id) == :approved
         }
       }
     }
   }
 
-// No nonveteran is chosen over a higher-standing preference eligible.
-pub spec fn is_fair(names: [Eligible], chosen: [CandidateId]) -> Bool {
+// No nonveteran is chosen over a higher-standing preference eligible without an approved objection.
+pub spec fn is_fair(names: [Eligible], objections: Objections, chosen: [CandidateId]) -> Bool {
   every veteran in names {
     every other in names {
       if veteran.preference is not none
           and other.preference is none
           and veteran.outranks(other)
           and chosen.has(other.id) {
-        chosen.has(veteran.id)
+        chosen.has(veteran.id) or objections.get(veteran.id) == :approved
       }
     }
   }
@@ -56,27 +68,45 @@ pub fn Certificate.find(self, id: CandidateId) -> read Eligible fails Refusal {
 }
 
 internal fn OpenCertificate.new(certificate: Certificate) -> OpenCertificate {
-  OpenCertificate { certificate }
+  OpenCertificate { certificate, objections: Map() }
+}
+
+// A manager may object again after a denial, as when there's new evidence.
+internal fn OpenCertificate.object(edit self, candidate: CandidateId) {
+  if not @certificate.find(candidate).has_preference() { fail Refusal.has_no_preference(candidate) }
+  match @objections.get(candidate) {
+    some(:pending) => fail Refusal.objection_is_pending(candidate)
+    some(:approved) => fail Refusal.objection_is_approved(candidate)
+    some(:denied) | none => @objections[candidate] = :pending
+  }
+}
+
+internal fn OpenCertificate.rule(edit self, candidate: CandidateId, ruling: Ruling) {
+  if @objections.get(candidate) != :pending { fail Refusal.no_pending_objection(candidate) }
+  @objections[candidate] = if ruling.is_approved { :approved } else { :denied }
 }
 
 // Returns the preference eligibles whom this selection would wrongly pass over. One who has left
 // the register still counts, or a strike would be a way around the rule.
 pub fn OpenCertificate.passed_over(self, chosen: [CandidateId]) -> List<Eligible> {
-  claim result.is_empty() == is_fair(@certificate.names, chosen)
+  claim result.is_empty() == is_fair(@certificate.names, @objections, chosen)
 
   nonveterans = @certificate.names.filter(name => not name.has_preference() and chosen.has(name.id))
   @certificate.names.filter(name => {
     name.has_preference()
       and not chosen.has(name.id)
+      and @objections.get(name.id) != :approved
       and nonveterans.any(other => name.outranks(other))
   })
 }
 
 internal fn OpenCertificate.close(take self, outcome: Outcome) -> ClosedCertificate {
-  proved require if outcome is :selected(chosen) { is_fair(@certificate.names, chosen) }
+  proved require if outcome is :selected(chosen) {
+    is_fair(@certificate.names, @objections, chosen)
+  }
 
-  OpenCertificate { certificate } = take self
-  ClosedCertificate { certificate, outcome }
+  OpenCertificate { certificate, objections } = take self
+  ClosedCertificate { certificate, objections, outcome }
 }
 
 // Leaves the certificate open as a session ends. The next replay will open it again.

@@ -1,7 +1,7 @@
 // What staff can change, and why a change may be refused.
 pub module
 
-import ./certificate { Certificate, Outcome }
+import ./certificate { Certificate, Outcome, Ruling }
 import ./fields { CandidateId, CertificateId, Line, RegisterId }
 import ./ranking { Eligible }
 
@@ -11,6 +11,8 @@ pub type Change =
   | add(register: RegisterId, eligible: Eligible)
   | strike(register: RegisterId, candidate: CandidateId, reason: Line)
   | issue(Certificate)
+  | object(certificate: CertificateId, candidate: CandidateId, reason: Line)
+  | rule(certificate: CertificateId, candidate: CandidateId, ruling: Ruling)
   | close(certificate: CertificateId, outcome: Outcome)
 
 pub type Refusal =
@@ -24,5 +26,9 @@ pub type Refusal =
   | certificate_is_closed(CertificateId)
   | certified_differently(CandidateId, CertificateId)
   | not_on_certificate(CandidateId)
+  | has_no_preference(CandidateId)
+  | objection_is_pending(CandidateId)
+  | objection_is_approved(CandidateId)
+  | no_pending_objection(CandidateId)
   | selected_twice(CandidateId)
   | passes_over(List<CandidateId>)

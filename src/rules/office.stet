@@ -70,6 +70,11 @@ pub fn Office.draft(
   Certificate { id, register, manager, names: @register(register).top(count) }
 }
 
+spec fn Office.is_approved(self, id: CertificateId, candidate: CandidateId) -> Bool {
+  (@open.has(id) and @open[id].objections.get(candidate) == :approved)
+    or (@closed.has(id) and @closed[id].objections.get(candidate) == :approved)
+}
+
 pub fn Office.apply(edit self, change: Change) fails Refusal {
   // A change that's refused leaves no trace.
   claim if fails { identical(self, old self) }
@@ -95,11 +100,29 @@ pub fn Office.apply(edit self, change: Change) fails Refusal {
     }
   }
 
+  // An approval only comes from a ruling on that eligible, for that certificate.
+  claim every id: CertificateId, candidate: CandidateId {
+    if @is_approved(id, candidate) and not (old self).is_approved(id, candidate) {
+      change is :rule(ruled_on, about, ruling)
+        and ruled_on == id
+        and about == candidate
+        and ruling.is_approved
+    }
+  }
+
   match change {
     :create(register, title) => @create(register, title)
     :add(register, eligible) => @add(register, eligible)
     :strike(register, candidate, _) => @strike(register, candidate)
     :issue(certificate) => @issue(certificate)
+    :object(id, candidate, _) => {
+      @check_open(id)
+      @open[id].object(candidate)
+    }
+    :rule(id, candidate, ruling) => {
+      @check_open(id)
+      @open[id].rule(candidate, ruling)
+    }
     :close(id, outcome) => @close(id, outcome)
   }
 }
@@ -142,6 +165,21 @@ fn Office.issue(edit self, certificate: Certificate) {
 }
 
 fn Office.close(edit self, id: CertificateId, outcome: Outcome) {
+  claim if fails { identical(self, old self) }
+  claim if succeeds {
+    (old @open).has(id)
+      and not @open.has(id)
+      and @closed.has(id)
+      and @closed[id].outcome == outcome
+      and identical(@closed[id].objections, (old @open)[id].objections)
+  }
+
+  claim every other: CertificateId {
+    other == id
+      or (identical(@open.get(other), (old @open).get(other))
+        and identical(@closed.get(other), (old @closed).get(other)))
+  }
+
   @check_open(id)
   if outcome is :selected(chosen) {
     @check_selection(id, chosen)

@@ -1,3 +1,4 @@
+import ./certificate { Ruling }
 import ./samples { nonveteran, veteran }
 
 const clerk = RegisterId("clerk")
@@ -23,6 +24,14 @@ fn issue(edit office: Office, id: CertificateId, count: Size) {
 
 fn select(edit office: Office, id: CertificateId, chosen: [Eligible]) {
   office.apply(:close(id, :selected(chosen.map(name => name.id))))
+}
+
+fn object(edit office: Office, id: CertificateId, name: Eligible) {
+  office.apply(:object(id, name.id, "No license"))
+}
+
+fn rule(edit office: Office, id: CertificateId, name: Eligible, is_approved: Bool) {
+  office.apply(:rule(id, name.id, Ruling { is_approved, official: "R. Hale", reason: "Reviewed" }))
 }
 
 test "a register has to be created, once, before it's used" {
@@ -147,5 +156,57 @@ test "a selection has to be from the certificate, and nobody is selected twice" 
     expect select(edit office, first, [ann, ann]) fails :selected_twice(_)
     select(edit office, first, [ann])
     expect select(edit office, second, [ann]) fails :not_on_register(_)
+  })
+}
+
+test "only an approved objection lets a veteran be passed over" {
+  with_office((edit office) => {
+    issue(edit office, first, 3)
+    object(edit office, first, bob)
+    expect select(edit office, first, [cal]) fails :passes_over(_)
+    rule(edit office, first, bob, is_approved: false)
+    expect select(edit office, first, [cal]) fails :passes_over(_)
+
+    object(edit office, first, bob)
+    rule(edit office, first, bob, is_approved: true)
+    select(edit office, first, [cal])
+    expect office.register(clerk).ranked() == [ann, bob, dee]
+  })
+}
+
+test "an approval covers one eligible on one certificate" {
+  with_office((edit office) => {
+    office.apply(:add(clerk, veteran("eve", 85)))
+    issue(edit office, first, 5)
+    issue(edit office, second, 5)
+    object(edit office, first, bob)
+    rule(edit office, first, bob, is_approved: true)
+    expect select(edit office, second, [cal]) fails :passes_over(_)
+    expect select(edit office, first, [dee]) fails :passes_over([id]) and id == CandidateId("eve")
+  })
+}
+
+test "an objection names a veteran on an open certificate, and is ruled on once" {
+  with_office((edit office) => {
+    issue(edit office, first, 3)
+    expect object(edit office, first, ann) fails :has_no_preference(_)
+    expect object(edit office, first, dee) fails :not_on_certificate(_)
+    expect rule(edit office, first, bob, true) fails :no_pending_objection(_)
+
+    object(edit office, first, bob)
+    expect object(edit office, first, bob) fails :objection_is_pending(_)
+    rule(edit office, first, bob, is_approved: true)
+    expect object(edit office, first, bob) fails :objection_is_approved(_)
+    expect rule(edit office, first, bob, false) fails :no_pending_objection(_)
+  })
+}
+
+test "an objection lapses when its certificate is closed" {
+  with_office((edit office) => {
+    issue(edit office, first, 3)
+    object(edit office, first, bob)
+    select(edit office, first, [bob])
+    expect rule(edit office, first, bob, true) fails :certificate_is_closed(_)
+    expect object(edit office, first, bob) fails :certificate_is_closed(_)
   })
 }
