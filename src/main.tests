@@ -118,3 +118,24 @@ test "a veteran is passed over once an objection is approved" with scenarios {
     expect run("select c1 cal") == "Closed certificate c1: selected cal\n"
   })
 }
+
+test "a certificate is listed as outstanding until it's closed" with scenarios {
+  with_clerks(() => {
+    for id in ["c1", "c2", "c3"] { _ = run("issue clerk {id} --to Gray") }
+    _ = run("object c3 bob --reason 'No license'")
+    _ = run("select c1 ann")
+    expect run("certificates") == """
+      Certificate  Register  Issued      Manager  Status
+      c1           clerk     2027-03-01  Gray     selected ann
+      c2           clerk     2027-03-01  Gray     open
+      c3           clerk     2027-03-01  Gray     open, awaiting a ruling on bob
+
+      """
+    expect run("certificates --open") == """
+      Certificate  Register  Issued      Manager  Status
+      c2           clerk     2027-03-01  Gray     open
+      c3           clerk     2027-03-01  Gray     open, awaiting a ruling on bob
+
+      """
+  })
+}

@@ -27,6 +27,7 @@ pub type Command =
   | cancel(certificate: CertificateId, Why)  // close a certificate by withdrawing it
   | registers  // print the registers
   | list(register: RegisterId)  // print a register in rank order
+  | certificates(Which)  // print the certificates, oldest first
 
 pub data Create {
   title: Line,  // the examination or the position
@@ -49,6 +50,10 @@ pub type NameCount = Size where it >= 1, "has to be at least 1"
 pub data Rule {
   official: Line,  // who made the ruling
   reason: Line,    // for the record
+}
+
+pub data Which {
+  open: Bool,  // only those that still have to be closed
 }
 
 pub data Why {

@@ -1,10 +1,12 @@
 // What the command prints. Each function returns whole lines.
+import time
 import unicode
 import rules/certificate { Outcome, Ruling }
 import rules/changes { Change }
-import rules/fields { CandidateId }
+import rules/fields { CandidateId, CertificateId }
 import rules/office { Office }
 import rules/ranking { Eligible }
+import storage/journal { Entry }
 
 pub fn confirmation(change: Change) -> Text {
   match change {
@@ -42,6 +44,30 @@ pub fn registers(office: Office) -> Text {
   }
 
   unicode.format_table(rows, [:left, :right])
+}
+
+pub fn certificates(office: Office, entries: [Entry], only_open: Bool) -> Text {
+  var rows: List<List<Text>> = [["Certificate", "Register", "Issued", "Manager", "Status"]]
+  for entry in entries {
+    :issue(certificate) = entry.change else continue
+    if only_open and not office.open.has(certificate.id) { continue }
+    rows.push([
+      "{certificate.id}",
+      "{certificate.register}",
+      "{time.date(entry.at)}",
+      certificate.manager,
+      status(office, certificate.id),
+    ])
+  }
+
+  unicode.format_table(rows, [])
+}
+
+// `id` has to be that of a certificate that was issued.
+pub fn status(office: Office, id: CertificateId) -> Text {
+  if office.closed.get(id) is some(closed) { return outcome_text(closed.outcome) }
+  waiting = office.open[id].objections.filter((_, objection) => objection == :pending).keys()
+  if waiting.is_empty() { "open" } else { "open, awaiting a ruling on {id_list(waiting)}" }
 }
 
 // `names` are in rank order.

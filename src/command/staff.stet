@@ -56,6 +56,8 @@ fn perform(folder: Path, command: Command) -> Text {
     :registers => journal.read(folder, (office, _) => reports.registers(office))
     :list(id) =>
       journal.read(folder, (office, _) => reports.standings(office.register(id).ranked()))
+    :certificates(which) =>
+      journal.read(folder, (office, entries) => reports.certificates(office, entries, which.open))
   }
 }
 
