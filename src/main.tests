@@ -139,3 +139,62 @@ test "a certificate is listed as outstanding until it's closed" with scenarios {
       """
   })
 }
+
+test "a history has all that bore on the certificate while it was open" with scenarios {
+  with_clerks(() => {
+    for command in [
+      "strike clerk dee --reason 'Before the issue'",
+      "create typist --title Typist",
+      "add typist cal --name 'Cal Cho' --score 70 --applied 2026-11-02",
+      "issue clerk c1 --to 'M. Gray'",
+      "issue clerk c2 --to 'N. Moss'",
+      "issue typist t1 --to 'N. Moss'",
+      "add clerk dee --name 'Not on the certificate' --score 70 --applied 2026-11-02",
+      "object c2 bob --reason 'On another certificate'",
+      "deny c2 bob --by Hale --reason 'On another certificate'",
+      "select t1 cal",
+      "object c1 bob --reason 'No license'",
+      "deny c1 bob --by Hale --reason 'No evidence'",
+      "strike clerk cal --reason 'In error'",
+      "add clerk cal --name 'Cal Cho' --score 90 --applied 2026-11-02",
+      "select c2 ann",
+      "object c1 bob --reason 'License revoked'",
+      "approve c1 bob --by Hale --reason Confirmed",
+      "select c1 cal",
+      "strike clerk bob --reason 'After the closing'",
+    ] {
+      _ = run(command)
+      scenarios.move_clock(1h)
+    }
+
+    expect run("history c1") == """
+      Certificate c1 from clerk (Clerk II)
+      Status: selected cal
+
+      Rank  Id   Score  Preference  Applied     Name
+         1  ann  95.00  -           2026-11-04  Ann Ash
+         2  bob  90.00  CP          2026-11-03  Bob Bay
+         3  cal  90.00  -           2026-11-02  Cal Cho
+
+      2027-03-01 12:00:00 UTC  Issued to M. Gray
+      2027-03-01 19:00:00 UTC  Objection to bob filed: No license
+      2027-03-01 20:00:00 UTC  Objection to bob denied by Hale: No evidence
+      2027-03-01 21:00:00 UTC  Struck cal from the register: In error
+      2027-03-01 22:00:00 UTC  Restored cal to the register
+      2027-03-01 23:00:00 UTC  Certificate c2 selected ann
+      2027-03-02 00:00:00 UTC  Objection to bob filed: License revoked
+      2027-03-02 01:00:00 UTC  Objection to bob approved by Hale: Confirmed
+      2027-03-02 02:00:00 UTC  Closed: selected cal
+
+      """
+    expect_refusal("history c3", "there's no certificate c3")
+  })
+}
+
+test "an open certificate has a history too" with scenarios {
+  with_clerks(() => {
+    _ = run("issue clerk c1 --to Gray")
+    printed = run("history c1")
+    expect printed.contains("Status: open\n") and printed.ends_with("UTC  Issued to Gray\n")
+  })
+}

@@ -28,6 +28,7 @@ pub type Command =
   | registers  // print the registers
   | list(register: RegisterId)  // print a register in rank order
   | certificates(Which)  // print the certificates, oldest first
+  | history(certificate: CertificateId)  // print all that happened to a certificate
 
 pub data Create {
   title: Line,  // the examination or the position

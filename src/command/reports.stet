@@ -23,11 +23,11 @@ pub fn confirmation(change: Change) -> Text {
   }
 }
 
-fn decision(ruling: Ruling) -> Str {
+pub fn decision(ruling: Ruling) -> Str {
   if ruling.is_approved { "approved" } else { "denied" }
 }
 
-fn outcome_text(outcome: Outcome) -> Text {
+pub fn outcome_text(outcome: Outcome) -> Text {
   match outcome {
     :selected(chosen) => "selected {id_list(chosen)}"
     :returned(reason) => "returned unused ({reason})"

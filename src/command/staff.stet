@@ -6,6 +6,7 @@ import rules/certificate { Ruling }
 import rules/changes { Change, Refusal }
 import rules/ranking { Eligible }
 import storage/journal { JournalError }
+import ./history
 import ./options { Command, Rule }
 import ./problems
 import ./reports
@@ -58,6 +59,7 @@ fn perform(folder: Path, command: Command) -> Text {
       journal.read(folder, (office, _) => reports.standings(office.register(id).ranked()))
     :certificates(which) =>
       journal.read(folder, (office, entries) => reports.certificates(office, entries, which.open))
+    :history(id) => journal.read(folder, (office, entries) => history.report(office, entries, id))
   }
 }
 

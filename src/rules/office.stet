@@ -53,6 +53,11 @@ pub fn Office.register(self, id: RegisterId) -> read Register fails Refusal {
   @registers.get(id) else fail Refusal.no_such_register(id)
 }
 
+pub fn Office.certificate(self, id: CertificateId) -> read Certificate fails Refusal {
+  if @open.has(id) { return @open[id].certificate }
+  (@closed.get(id) else fail Refusal.no_such_certificate(id)).certificate
+}
+
 // Drafts a certificate of the register's top `count` names, for `apply` to issue. The journal saves
 // those names, so a certificate stays what it was even if a later version ranks differently.
 pub fn Office.draft(
