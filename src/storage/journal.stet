@@ -25,7 +25,8 @@ pub type JournalError =
 pub fn init(folder: Path) {
   io.make_private_folders(folder)
   _lock = io.lock("{folder}/")
-  if exists(folder) { return }
+
+  // This opens a journal that's already there too, since an interrupted run may not have synced it.
   _ = wal.open_blocking(folder, log_name, _ => true) catch e { fail JournalError.not_saved(e) }
 }
 
@@ -81,9 +82,11 @@ pub fn commit<E>(folder: Path, propose: fn(Office) -> Change fails E) -> Change 
   })
 }
 
-// The log would make a new journal in any folder, and so hide a mistyped path.
+// The log would make a new journal in any folder, and so hide a mistyped path. An interrupted
+// `init` may leave one file of the two. Running it again finishes the job, or reports that data was
+// lost.
 fn exists(folder: Path) -> Bool {
-  io.exists("{folder}/{log_name}.0") or io.exists("{folder}/{log_name}.1")
+  io.exists("{folder}/{log_name}.0") and io.exists("{folder}/{log_name}.1")
 }
 
 // Returns none for a record that can't be read, or that the rules refuse. Either stops the replay.

@@ -1,0 +1,76 @@
+// The real command under crashes, failing disks, damage and other staff working at the same time.
+import server/scenarios {
+  CommandResult, check_all_or_nothing, check_concurrent, read_file_bytes, run_command, write_file,
+}
+import ./main
+import ./sessions { run, set_up_clerks }
+
+// The second certificate has an objection that's waiting for a ruling.
+fn with_two_certificates(scene: fn()) {
+  scenarios.run(main.main, autostart: false, () => {
+    set_up_clerks()
+    _ = run("issue clerk c1 --to Gray")
+    _ = run("issue clerk c2 --to Moss")
+    _ = run("object c2 bob --reason Unlicensed")
+    scene()
+  })
+}
+
+const state: List<Text> = ["data registers", "data list clerk", "data certificates"]
+
+table Write | arguments: Str {
+  create    | "data create typist --title Typist"
+  add       | "data add clerk eve --name Eve --score 99 --applied 2026-11-05"
+  strike    | "data strike clerk ann --reason Moved"
+  issue     | "data issue clerk c3 --to Gray"
+  object    | "data object c1 bob --reason Unlicensed"
+  approve   | "data approve c2 bob --by Hale --reason Confirmed"
+  select    | "data select c1 ann bob"
+  cancel    | "data cancel c2 --reason Duplicate"
+}
+
+test "whatever fails, a change is made wholly or not at all" with scenarios {
+  write = each(Write.all)
+  with_two_certificates(() => check_all_or_nothing(write.arguments, reads: state))
+}
+
+test "whatever fails, init can be run again" with scenarios {
+  scenarios.run(main.main, autostart: false, () => check_all_or_nothing("data init", reads: [
+    "data registers",
+  ]))
+}
+
+test "two commands at once act as if one ran after the other" with scenarios {
+  (first, second) = each(
+    ("data select c1 ann", "data select c2 ann"),
+    ("data select c1 ann", "data cancel c1 --reason Duplicate"),
+    ("data select c2 cal", "data approve c2 bob --by Hale --reason Confirmed"),
+    ("data issue clerk c3 --to Gray", "data strike clerk ann --reason Moved"),
+    ("data select c1 ann", "data list clerk"),
+    ("data list clerk", "data select c1 ann"),
+    ("data init", "data select c1 ann"),
+  )
+
+  with_two_certificates(() => check_concurrent(first, second, reads: state))
+}
+
+test "a damaged entry stops every command, even if it's the last one" with scenarios {
+  word = each("Bob Bay", "Unlicensed")
+  with_two_certificates(() => {
+    var journal = read_file_bytes("data/journal.0") else panic("there's a journal")
+    journal[journal.find_bytes(word) else panic("it has the word")] = 'X'
+    write_file("data/journal.0", journal)
+
+    outcome = run_command(each("data list clerk", "data select c1 ann"))
+    expect outcome.exit_code == 3 and outcome.stdout == ""
+    expect read_file_bytes("data/journal.0") == journal
+  })
+}
+
+test "init doesn't put an empty journal in place of one that was lost" with scenarios {
+  with_two_certificates(() => {
+    scenarios.remove_file("data/journal.0")
+    expect run_command("data init").exit_code == 3
+    expect run_command("data registers").exit_code == 3
+  })
+}
