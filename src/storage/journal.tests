@@ -1,5 +1,8 @@
 import system { FakeDisk }
-import rules/fields { CandidateId, RegisterId }
+import time
+import rules/certificate { Certificate, Objections, Outcome, Ruling }
+import rules/fields { CandidateId, CertificateId, RegisterId }
+import rules/ranking { Eligible }
 
 with Fs, Disk, FileInfo, FileControl = FakeDisk.new()
 
@@ -45,4 +48,54 @@ test "a record that can't be read, or that the rules refuse, stops the replay" {
   write_unchecked(each(repeated, copy "junk".bytes))
   expect saved_changes() fails :unreadable(_)
   expect commit("data", _ => :create(RegisterId("typist"), "Typist")) fails :unreadable(_)
+}
+
+test "replay rebuilds the office that the original session held" {
+  date = time.Date.of(2026, 11, 1) else panic("that's a date")
+  ann = Eligible { id: CandidateId("ann"), name: "Ann", score: 90, applied: date, preference: none }
+  bob = Eligible { ..ann, id: CandidateId("bob"), preference: :cps }
+  cal = Eligible { ..ann, id: CandidateId("cal"), score: 90.01 }
+  first = Certificate {
+    id: CertificateId("first"),
+    register: clerk,
+    manager: "Gray",
+    names: [cal, bob, ann],
+  }
+
+  second = Certificate { ..first, id: CertificateId("second") }
+  changes: List<Change> = [
+    create_clerk,
+    :add(clerk, ann),
+    :add(clerk, bob),
+    :add(clerk, cal),
+    :issue(first),
+    :issue(second),
+    :object(first.id, bob.id, "No license"),
+    :object(second.id, bob.id, "No license"),
+    :rule(first.id, bob.id, Ruling { is_approved: true, official: "Hale", reason: "Confirmed" }),
+    :close(first.id, :selected([ann.id])),
+    :strike(clerk, cal.id, "Moved"),
+    :close(second.id, :returned("No funds")),
+  ]
+
+  init("data")
+  session((edit original) => {
+    for change in changes {
+      original.apply(change)
+      _ = commit("data", _ => change)
+      read("data", (replayed, _) => {
+        expect replayed.register(clerk).ranked() == original.register(clerk).ranked()
+        expect open_states(replayed) == open_states(original)
+        expect closed_states(replayed) == closed_states(original)
+      })
+    }
+  })
+}
+
+fn open_states(office: Office) -> List<(Certificate, Objections)> {
+  office.open.map((_, open) => (open.certificate, open.objections))
+}
+
+fn closed_states(office: Office) -> List<(Certificate, Objections, Outcome)> {
+  office.closed.map((_, closed) => (closed.certificate, closed.objections, closed.outcome))
 }

@@ -1,0 +1,174 @@
+// Compares the real command with a plain model that's written from the spec and NOTES.md. The model
+// stays in memory while every command replays the journal, so this also tests replay.
+import server/scenarios { run_command }
+import ./main
+import ./sessions { run }
+
+type Who = a | b | c | d
+type Number = one | two
+data Details { is_high: Bool, is_veteran: Bool, is_early: Bool }
+type NameCount = Int where 1 <= it <= 5
+
+type Step =
+  | add(Who, Details)
+  | strike(Who)
+  | issue(Number, NameCount)
+  | object(Number, Who)
+  | rule(Number, Who, is_approved: Bool)
+  | select(Number, Who, Who?)
+  | close(Number, is_returned: Bool)
+
+data Person { who: Who, details: Details }
+
+data Paper {
+  names: List<Person>,
+  pending: List<Who> = [],
+  approved: List<Who> = [],
+  closing: Text? = none,
+}
+
+data Model { people: List<Person> = [], papers: Map<Number, Paper> = Map() }
+
+fn Model.has(self, who: Who) -> Bool { @people.any(person => person.who == who) }
+
+fn Model.ranked(self) -> List<Person> {
+  @people.sorted_by(
+    p => (not p.details.is_high, not p.details.is_veteran, not p.details.is_early, Int(p.who))
+  )
+}
+
+// Returns whether the step is allowed.
+fn Model.perform(edit self, step: Step) -> Bool {
+  match step {
+    :add(who, details) => {
+      if @has(who) { return false }
+      for _, paper in @papers {
+        if paper.closing is none and paper.names.any(p => p.who == who and p.details != details) {
+          return false
+        }
+      }
+
+      @people.push(Person { who, details })
+    }
+    :strike(who) => {
+      if not @has(who) { return false }
+      @people.retain(person => person.who != who)
+    }
+    :issue(number, count) => {
+      if @papers.has(number) or @people.is_empty() { return false }
+      @papers[number] = Paper { names: copy @ranked().first_items(count) }
+    }
+    :object(number, who) => {
+      if not @is_open(number) { return false }
+      edit paper = @papers[number]
+      if not paper.names.any(p => p.who == who and p.details.is_veteran) { return false }
+      if paper.pending.has(who) or paper.approved.has(who) { return false }
+      paper.pending.push(who)
+    }
+    :rule(number, who, is_approved) => {
+      if not @is_open(number) or not @papers[number].pending.has(who) { return false }
+      @papers[number].pending.retain(other => other != who)
+      if is_approved { @papers[number].approved.push(who) }
+    }
+    :select(number, first, second) => {
+      var chosen: List<Who> = [first]
+      if second is some(who) { chosen.push(who) }
+      if not @is_open(number) or second == first or not @may_select(@papers[number], chosen) {
+        return false
+      }
+
+      @people.retain(person => not chosen.has(person.who))
+      @papers[number].closing = "selected " + chosen.map(who => who.name).join(", ")
+    }
+    :close(number, is_returned) => {
+      if not @is_open(number) { return false }
+      @papers[number].closing = if is_returned { "returned unused (r)" } else { "cancelled (r)" }
+    }
+  }
+
+  true
+}
+
+fn Model.is_open(self, number: Number) -> Bool {
+  @papers.get(number) is some(paper) and paper.closing is none
+}
+
+// Reads down the certificate. Once a veteran is skipped with no excuse, no nonveteran may follow.
+fn Model.may_select(self, paper: Paper, chosen: [Who]) -> Bool {
+  var has_skipped_veteran = false
+  for person in paper.names {
+    if chosen.has(person.who) {
+      if has_skipped_veteran and not person.details.is_veteran { return false }
+    } else if person.details.is_veteran and not paper.approved.has(person.who) {
+      has_skipped_veteran = true
+    }
+  }
+
+  chosen.all(who => @has(who) and paper.names.any(person => person.who == who))
+}
+
+fn command_for(step: Step) -> Text {
+  match step {
+    :add(who, details) => {
+      score = if details.is_high { 100 } else { 99 }
+      day = if details.is_early { 10 } else { 20 }
+      preference = if details.is_veteran { "--preference xp" } else { "" }
+      "add r {who.name} --name N --score {score} --applied 2026-11-{day} {preference}"
+    }
+    :strike(who) => "strike r {who.name} --reason r"
+    :issue(number, count) => "issue r {number.name} --to M --names {count}"
+    :object(number, who) => "object {number.name} {who.name} --reason r"
+    :rule(number, who, is_approved) =>
+      "{if is_approved { "approve" } else { "deny" }} {number.name} {who.name} --by O --reason r"
+    :select(number, first, second) => "select {number.name} {first.name} {second?.name else ""}"
+    :close(number, is_returned) =>
+      "{if is_returned { "return" } else { "cancel" }} {number.name} --reason r"
+  }
+}
+
+// Returns the ids in the rows of a printed ranking.
+fn ids_in(printed: Str) -> List<Text> {
+  printed.lines()
+    .filter(line => line.starts_with("  "))
+    .map(line => Text(line.words().get(1) else panic("a row has an id")))
+}
+
+fn expect_same_state(model: Model) {
+  expect ids_in(run("list r")) == model.ranked().map(person => Text(person.who.name))
+  for number, paper in model.papers {
+    printed = run("history {number.name}")
+    expect ids_in(printed) == paper.names.map(person => Text(person.who.name))
+    expect printed.contains(
+      if paper.closing is some(how) { "Status: {how}\n" } else { "Status: open" }
+    )
+    expect printed.contains("awaiting") == (paper.closing is none and not paper.pending.is_empty())
+  }
+}
+
+// Random steps seldom get as far as an approval, so each run begins with a full certificate and
+// an objection and a ruling for some of its names.
+test "the command agrees with a plain model" (
+  details: [Details; 4],
+  rulings: [Bool?; 4],
+  steps: List<Step>,
+) with scenarios {
+  var all_steps = Who.all.map(who => Step.add(who, details[Int(who)]))
+  all_steps.push(:issue(:one, 4))
+  for who in Who.all {
+    is_approved = rulings[Int(who)] else continue
+    all_steps.append([:object(:one, who), :rule(:one, who, is_approved)])
+  }
+
+  all_steps.extend(steps)
+  scenarios.run(main.main, autostart: false, () => {
+    _ = run("init")
+    _ = run("create r --title T")
+    var model = Model {}
+    for step in all_steps {
+      expected_code = if model.perform(step) { 0 } else { 1 }
+      expect run_command("data {command_for(step)}").exit_code == expected_code
+    }
+
+    expect_same_state(model)
+  })
+}
