@@ -26,3 +26,13 @@ expect_exit 0 add clerk cal --name 'Cal Cho' --score 90 --applied 2026-11-02
 expect_exit 0 add clerk bob --name 'Bob Bay' --score 90 --applied 2026-11-03 --preference cp
 expect_exit 0 list clerk
 expect_text out '1  bob  90.00  CP'
+
+expect_exit 0 issue clerk 2027-001 --to 'M. Gray'
+expect_exit 1 select 2027-001 cal
+expect_text err 'no approved objection: bob'
+expect_exit 0 object 2027-001 bob --reason 'No license'
+expect_exit 0 approve 2027-001 bob --by 'R. Hale' --reason Confirmed
+expect_exit 0 select 2027-001 cal
+expect_exit 0 history 2027-001
+expect_text out 'Objection to bob approved by R. Hale: Confirmed'
+expect_text out 'Closed: selected cal'
