@@ -5,7 +5,7 @@ import ./main
 import ./sessions { run }
 
 type Who = a | b | c | d
-type Number = one | two
+type Number = one | two | three
 data Details { is_high: Bool, is_veteran: Bool, is_early: Bool }
 type NameCount = Int where 1 <= it <= 5
 
@@ -145,30 +145,38 @@ fn expect_same_state(model: Model) {
   }
 }
 
-// Random steps seldom get as far as an approval, so each run begins with a full certificate and
-// an objection and a ruling for some of its names.
+fn perform_both(edit model: Model, step: Step) {
+  expected_code = if model.perform(step) { 0 } else { 1 }
+  expect run_command("data {command_for(step)}").exit_code == expected_code
+}
+
+// Random steps seldom get as far as a ruling, so each run begins with two full certificates and
+// some rulings. It then tries the first one's names from the bottom up, to find where refusals
+// stop, and puts back whoever was selected.
+fn opening_steps(details: [Details; 4], rulings: [Bool?; 4]) -> List<Step> {
+  people = Who.all.map(who => Person { who, details: details[Int(who)] })
+  adds = people.map(person => Step.add(person.who, person.details))
+  var steps = adds + [:issue(:one, 4), :issue(:two, 4)]
+  for who in Who.all {
+    steps.push(:object(:one, who))
+    if rulings[Int(who)] is some(is_approved) { steps.push(:rule(:one, who, is_approved)) }
+  }
+
+  ranked = Model { people }.ranked()
+  for person in reverse ranked { steps.push(:select(:one, person.who, none)) }
+  steps + adds
+}
+
 test "the command agrees with a plain model" (
   details: [Details; 4],
   rulings: [Bool?; 4],
   steps: List<Step>,
 ) with scenarios {
-  var all_steps = Who.all.map(who => Step.add(who, details[Int(who)]))
-  all_steps.push(:issue(:one, 4))
-  for who in Who.all {
-    is_approved = rulings[Int(who)] else continue
-    all_steps.append([:object(:one, who), :rule(:one, who, is_approved)])
-  }
-
-  all_steps.extend(steps)
   scenarios.run(main.main, autostart: false, () => {
     _ = run("init")
     _ = run("create r --title T")
     var model = Model {}
-    for step in all_steps {
-      expected_code = if model.perform(step) { 0 } else { 1 }
-      expect run_command("data {command_for(step)}").exit_code == expected_code
-    }
-
+    for step in opening_steps(details, rulings) + steps { perform_both(edit model, step) }
     expect_same_state(model)
   })
 }
