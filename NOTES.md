@@ -14,3 +14,15 @@
 5. Nobody is selected unless they're on the certificate and still on the register.
 6. A change that was confirmed survives any crash, and one that was refused leaves no trace.
 7. Replay gives the same register order and certificate states that the original session held.
+
+## Other rules
+- Ids are ASCII letters, digits and `- _ . /`. They're compared as text, so case matters and `c10` comes before `c2`.
+- A candidate's id belongs to one register, so being selected from one doesn't affect another. A certificate's id is never used twice in a journal.
+- A score is zero or more, with at most two decimal places. A name or a reason is one line that isn't blank.
+- A certificate has fewer names than were asked for if the register does, and an empty register can't be certified.
+- A candidate may be on several open certificates, and can't be selected from the others after leaving the register.
+- All of a certificate's selections are recorded at once. A preference eligible who is among them isn't passed over. Choosing one preference eligible over another needs no objection.
+- To correct an entry, strike it and add it again. Anyone who was struck or selected may be added again, but while they're on an open certificate, only with the same details.
+- An objection can only name a preference eligible on an open certificate. After a denial another may be filed, but an approval is final. One that's still waiting when the certificate closes lapses.
+- A history runs from a certificate's issue to its closing, with times in UTC. It includes strikes, restorations and selections elsewhere of its names, but not refused commands.
+- A damaged journal stops every command. No entry is skipped, apart from an unfinished last one that a crash left.
