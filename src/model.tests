@@ -4,23 +4,25 @@ import server/scenarios { run_command }
 import ./main
 import ./sessions { run }
 
+type Exam = clerk | typist
 type Who = a | b | c | d
-type Number = one | two | three
+type Number = one | two | three | four
 data Details { is_high: Bool, is_veteran: Bool, is_early: Bool }
 type NameCount = Int where 1 <= it <= 5
 
 type Step =
-  | add(Who, Details)
-  | strike(Who)
-  | issue(Number, NameCount)
+  | add(Exam, Who, Details)
+  | strike(Exam, Who)
+  | issue(Exam, Number, NameCount)
   | object(Number, Who)
   | rule(Number, Who, is_approved: Bool)
   | select(Number, Who, Who?)
   | close(Number, is_returned: Bool)
 
-data Person { who: Who, details: Details }
+data Person { exam: Exam, who: Who, details: Details }
 
 data Paper {
+  exam: Exam,
   names: List<Person>,
   pending: List<Who> = [],
   approved: List<Who> = [],
@@ -29,34 +31,37 @@ data Paper {
 
 data Model { people: List<Person> = [], papers: Map<Number, Paper> = Map() }
 
-fn Model.has(self, who: Who) -> Bool { @people.any(person => person.who == who) }
+fn Model.has(self, exam: Exam, who: Who) -> Bool {
+  @people.any(person => person.exam == exam and person.who == who)
+}
 
-fn Model.ranked(self) -> List<Person> {
-  @people.sorted_by(
-    p => (not p.details.is_high, not p.details.is_veteran, not p.details.is_early, Int(p.who))
-  )
+fn Model.ranked(self, exam: Exam) -> List<Person> {
+  @people
+    .filter(person => person.exam == exam)
+    .sorted_by(
+      p => (not p.details.is_high, not p.details.is_veteran, not p.details.is_early, Int(p.who))
+    )
 }
 
 // Returns whether the step is allowed.
 fn Model.perform(edit self, step: Step) -> Bool {
   match step {
-    :add(who, details) => {
-      if @has(who) { return false }
+    :add(exam, who, details) => {
+      if @has(exam, who) { return false }
       for _, paper in @papers {
-        if paper.closing is none and paper.names.any(p => p.who == who and p.details != details) {
-          return false
-        }
+        if paper.exam != exam or paper.closing is not none { continue }
+        if paper.names.any(p => p.who == who and p.details != details) { return false }
       }
 
-      @people.push(Person { who, details })
+      @people.push(Person { exam, who, details })
     }
-    :strike(who) => {
-      if not @has(who) { return false }
-      @people.retain(person => person.who != who)
+    :strike(exam, who) => {
+      if not @has(exam, who) { return false }
+      @people.retain(person => person.exam != exam or person.who != who)
     }
-    :issue(number, count) => {
-      if @papers.has(number) or @people.is_empty() { return false }
-      @papers[number] = Paper { names: copy @ranked().first_items(count) }
+    :issue(exam, number, count) => {
+      if @papers.has(number) or @ranked(exam).is_empty() { return false }
+      @papers[number] = Paper { exam, names: copy @ranked(exam).first_items(count) }
     }
     :object(number, who) => {
       if not @is_open(number) { return false }
@@ -77,7 +82,8 @@ fn Model.perform(edit self, step: Step) -> Bool {
         return false
       }
 
-      @people.retain(person => not chosen.has(person.who))
+      exam = @papers[number].exam
+      @people.retain(person => person.exam != exam or not chosen.has(person.who))
       @papers[number].closing = "selected " + chosen.map(who => who.name).join(", ")
     }
     :close(number, is_returned) => {
@@ -104,19 +110,19 @@ fn Model.may_select(self, paper: Paper, chosen: [Who]) -> Bool {
     }
   }
 
-  chosen.all(who => @has(who) and paper.names.any(person => person.who == who))
+  chosen.all(who => @has(paper.exam, who) and paper.names.any(person => person.who == who))
 }
 
 fn command_for(step: Step) -> Text {
   match step {
-    :add(who, details) => {
+    :add(exam, who, details) => {
       score = if details.is_high { 100 } else { 99 }
       day = if details.is_early { 10 } else { 20 }
       preference = if details.is_veteran { "--preference xp" } else { "" }
-      "add r {who.name} --name N --score {score} --applied 2026-11-{day} {preference}"
+      "add {exam.name} {who.name} --name N --score {score} --applied 2026-11-{day} {preference}"
     }
-    :strike(who) => "strike r {who.name} --reason r"
-    :issue(number, count) => "issue r {number.name} --to M --names {count}"
+    :strike(exam, who) => "strike {exam.name} {who.name} --reason r"
+    :issue(exam, number, count) => "issue {exam.name} {number.name} --to M --names {count}"
     :object(number, who) => "object {number.name} {who.name} --reason r"
     :rule(number, who, is_approved) =>
       "{if is_approved { "approve" } else { "deny" }} {number.name} {who.name} --by O --reason r"
@@ -126,18 +132,32 @@ fn command_for(step: Step) -> Text {
   }
 }
 
-// Returns the ids in the rows of a printed ranking.
-fn ids_in(printed: Str) -> List<Text> {
-  printed.lines()
-    .filter(line => line.starts_with("  "))
-    .map(line => Text(line.words().get(1) else panic("a row has an id")))
+// Returns the rows of a printed ranking, with one space between their cells.
+fn rows_in(printed: Str) -> List<Text> {
+  printed.lines().filter(line => line.starts_with("  ")).map(line => line.words().list().join(" "))
+}
+
+fn rows_for(people: [Person]) -> List<Text> {
+  var rows = List<Text>()
+  for index, person in people {
+    score = if person.details.is_high { "100.00" } else { "99.00" }
+    preference = if person.details.is_veteran { "XP" } else { "-" }
+    applied = if person.details.is_early { "2026-11-10" } else { "2026-11-20" }
+    rows.push("{index + 1} {person.who.name} {score} {preference} {applied} N")
+  }
+
+  rows
 }
 
 fn expect_same_state(model: Model) {
-  expect ids_in(run("list r")) == model.ranked().map(person => Text(person.who.name))
+  for exam in Exam.all {
+    expect rows_in(run("list {exam.name}")) == rows_for(model.ranked(exam))
+  }
+
   for number, paper in model.papers {
     printed = run("history {number.name}")
-    expect ids_in(printed) == paper.names.map(person => Text(person.who.name))
+    expect printed.starts_with("Certificate {number.name} from {paper.exam.name} ")
+    expect rows_in(printed) == rows_for(paper.names)
     expect printed.contains(
       if paper.closing is some(how) { "Status: {how}\n" } else { "Status: open" }
     )
@@ -152,17 +172,24 @@ fn perform_both(edit model: Model, step: Step) {
 
 // Random steps seldom get as far as a ruling, so each run begins with two full certificates and
 // some rulings. It then tries the first one's names from the bottom up, to find where refusals
-// stop, and puts back whoever was selected.
+// stop, and puts back whoever was selected. While the second is still open, the same ids join the
+// other register with their preferences reversed, and are certified there.
 fn opening_steps(details: [Details; 4], rulings: [Bool?; 4]) -> List<Step> {
-  people = Who.all.map(who => Person { who, details: details[Int(who)] })
-  adds = people.map(person => Step.add(person.who, person.details))
-  var steps = adds + [:issue(:one, 4), :issue(:two, 4)]
+  people = Who.all.map(who => Person { exam: :clerk, who, details: details[Int(who)] })
+  adds = people.map(person => Step.add(:clerk, person.who, person.details))
+  var steps = adds + [:issue(:clerk, :one, 4), :issue(:clerk, :two, 4)]
+  for person in people {
+    reversed = Details { ..person.details, is_veteran: not person.details.is_veteran }
+    steps.push(:add(:typist, person.who, reversed))
+  }
+
+  steps.push(:issue(:typist, :three, 4))
   for who in Who.all {
     steps.push(:object(:one, who))
     if rulings[Int(who)] is some(is_approved) { steps.push(:rule(:one, who, is_approved)) }
   }
 
-  ranked = Model { people }.ranked()
+  ranked = Model { people }.ranked(:clerk)
   for person in reverse ranked { steps.push(:select(:one, person.who, none)) }
   steps + adds
 }
@@ -174,7 +201,7 @@ test "the command agrees with a plain model" (
 ) with scenarios {
   scenarios.run(main.main, autostart: false, () => {
     _ = run("init")
-    _ = run("create r --title T")
+    for exam in Exam.all { _ = run("create {exam.name} --title T") }
     var model = Model {}
     for step in opening_steps(details, rulings) + steps { perform_both(edit model, step) }
     expect_same_state(model)

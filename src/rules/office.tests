@@ -111,6 +111,17 @@ test "someone on an open certificate can be restored, but not with other details
   })
 }
 
+test "a certificate has no bearing on the same id in another register" {
+  with_office((edit office) => {
+    typist = RegisterId("typist")
+    office.apply(:create(typist, "Typist"))
+    issue(edit office, first, 3)
+    office.apply(:add(typist, veteran("ann", 70)))
+    select(edit office, first, [ann])
+    expect office.register(typist).ranked() == [veteran("ann", 70)]
+  })
+}
+
 test "a nonveteran can't be selected over a veteran who stands higher" {
   with_office((edit office) => {
     issue(edit office, first, 4)
