@@ -2,7 +2,9 @@
 // a command and when the journal is replayed, so the two can't disagree.
 pub module
 
-import ./certificate { Certificate, ClosedCertificate, OpenCertificate, Outcome }
+part requirements
+
+import ./certificate { Certificate, ClosedCertificate, OpenCertificate, Outcome, is_fair }
 import ./changes { Change, Refusal }
 import ./fields { CandidateId, CertificateId, Line, RegisterId }
 import ./ranking { Eligible }
@@ -14,6 +16,21 @@ pub type Office {
   pub readonly closed: Map<CertificateId, ClosedCertificate>,
 }
   claim every id, _ in @open { not @closed.has(id) }
+  claim every _, outstanding in @open { @registers.has(outstanding.certificate.register) }
+
+  // An open certificate never shows details that the register contradicts.
+  claim every _, outstanding in @open {
+    every name in outstanding.certificate.names {
+      if @listing(outstanding.certificate.register, name.id) is some(listed) { listed == name }
+    }
+  }
+
+  // Nor does it show one candidate in two ways.
+  claim every _, outstanding in @open {
+    every a in outstanding.certificate.names {
+      every b in outstanding.certificate.names { a.id != b.id or a == b }
+    }
+  }
 
   // An open certificate stays as it was issued, and stops being open only by being closed.
   claim every method {
@@ -75,12 +92,10 @@ pub fn Office.draft(
   Certificate { id, register, manager, names: @register(register).top(count) }
 }
 
-spec fn Office.is_approved(self, id: CertificateId, candidate: CandidateId) -> Bool {
-  (@open.has(id) and @open[id].objections.get(candidate) == :approved)
-    or (@closed.has(id) and @closed[id].objections.get(candidate) == :approved)
-}
-
 pub fn Office.apply(edit self, change: Change) fails Refusal {
+  // Every fair change is accepted, and no other.
+  claim succeeds == (old self).allows(change)
+
   // A change that's refused leaves no trace.
   claim if fails { identical(self, old self) }
 
@@ -170,6 +185,7 @@ fn Office.issue(edit self, certificate: Certificate) {
 }
 
 fn Office.close(edit self, id: CertificateId, outcome: Outcome) {
+  claim succeeds == (old self).allows(:close(id, outcome))
   claim if fails { identical(self, old self) }
   claim if succeeds {
     (old @open).has(id)
@@ -196,12 +212,8 @@ fn Office.close(edit self, id: CertificateId, outcome: Outcome) {
 }
 
 fn Office.check_selection(self, id: CertificateId, chosen: [CandidateId]) {
-  claim if succeeds {
-    every candidate in chosen {
-      @open[id].certificate.names.any(name => name.id == candidate)
-        and @registers[@open[id].certificate.register].eligibles.has(candidate)
-    }
-  }
+  proved require @open.has(id)
+  claim succeeds == @allows_selection(@open[id], chosen)
 
   certificate = @open[id].certificate
   register = @register(certificate.register)
