@@ -120,6 +120,23 @@ pub fn Office.apply(edit self, change: Change) fails Refusal {
     }
   }
 
+  // A change leaves the other registers alone, and the other eligibles on its own.
+  claim every id: RegisterId {
+    (old self).register_changed_by(change) == id
+      or identical(@registers.get(id), (old @registers).get(id))
+  }
+
+  claim every id: RegisterId, candidate: CandidateId {
+    moves(change, candidate) or @listing(id, candidate) == (old self).listing(id, candidate)
+  }
+
+  // It leaves the other certificates alone too.
+  claim every id: CertificateId {
+    certificate_changed_by(change) == id
+      or (identical(@open.get(id), (old @open).get(id))
+        and identical(@closed.get(id), (old @closed).get(id)))
+  }
+
   // An approval only comes from a ruling on that eligible, for that certificate.
   claim every id: CertificateId, candidate: CandidateId {
     if @is_approved(id, candidate) and not (old self).is_approved(id, candidate) {
@@ -193,6 +210,16 @@ fn Office.close(edit self, id: CertificateId, outcome: Outcome) {
       and @closed.has(id)
       and @closed[id].outcome == outcome
       and identical(@closed[id].objections, (old @open)[id].objections)
+  }
+
+  claim every other: RegisterId {
+    (old self).register_changed_by(:close(id, outcome)) == other
+      or identical(@registers.get(other), (old @registers).get(other))
+  }
+
+  claim every register: RegisterId, candidate: CandidateId {
+    moves(:close(id, outcome), candidate)
+      or @listing(register, candidate) == (old self).listing(register, candidate)
   }
 
   claim every other: CertificateId {

@@ -46,3 +46,29 @@ spec fn Office.allows_selection(self, from: OpenCertificate, chosen: [CandidateI
       and not chosen[..index].has(candidate)
   }
 }
+
+spec fn Office.register_changed_by(self, change: Change) -> RegisterId? {
+  match change {
+    :create(id, _) | :add(id, _) | :strike(id, _, _) => id
+    :close(id, :selected(_)) if @open.has(id) => @open[id].certificate.register
+    :issue(_) | :object(_, _, _) | :rule(_, _, _) | :close(_, _) => none
+  }
+}
+
+spec fn certificate_changed_by(change: Change) -> CertificateId? {
+  match change {
+    :issue(issued) => issued.id
+    :object(id, _, _) | :rule(id, _, _) | :close(id, _) => id
+    :create(_, _) | :add(_, _) | :strike(_, _, _) => none
+  }
+}
+
+// Returns whether a change puts this candidate on a register or takes them off one.
+spec fn moves(change: Change, candidate: CandidateId) -> Bool {
+  match change {
+    :add(_, eligible) => eligible.id == candidate
+    :strike(_, struck, _) => struck == candidate
+    :close(_, :selected(chosen)) => chosen.has(candidate)
+    :create(_, _) | :issue(_) | :object(_, _, _) | :rule(_, _, _) | :close(_, _) => false
+  }
+}
