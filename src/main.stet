@@ -2,6 +2,20 @@
 import cli
 import command/options { Options }
 import command/staff
+import server/wal
+import storage/journal
+
+// Whichever command saves a certificate, it has the top of its register as that stands just then.
+// `Office.apply` doesn't check this, so that replay never has to rank a register.
+claim before journal.apply_and_save(office, _, change) {
+  if change is :issue(issued) {
+    office.registers.has(issued.register)
+      and office.registers[issued.register].has_top(issued.names)
+  }
+}
+
+// There's no other way to write an entry.
+claim never uses wal.BlockingLog.append except [journal.apply_and_save]
 
 fn main() -> u8 {
   given = cli.read<Options>("eligibles", reject_repeats: true) catch e { return cli.report(e) }

@@ -29,6 +29,15 @@ pub spec fn is_in_rank_order(names: [Eligible]) -> Bool {
   }
 }
 
+// Returns whether `names` are the top of the register, in order, with nobody skipped.
+pub spec fn Register.has_top(self, names: [Eligible]) -> Bool {
+  is_in_rank_order(names)
+    and (every name in names { @eligibles.get(name.id) == name })
+    and every _, eligible in @eligibles {
+      names.has(eligible) or every name in names { name.outranks(eligible) }
+    }
+}
+
 // Returns everyone on the register, from the highest standing to the lowest.
 pub fn Register.ranked(self) -> List<Eligible> {
   claim result.size == @eligibles.size

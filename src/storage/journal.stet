@@ -74,12 +74,18 @@ pub fn commit<E>(folder: Path, propose: fn(Office) -> Change fails E) -> Change 
       fail JournalError.unreadable(e)
     }
 
-    // Applying before saving is safe, because this office is thrown away if the save fails.
     change = propose(office)
-    office.apply(change)
-    append(edit log, change)
+    apply_and_save(edit office, edit log, change)
     change
   })
+}
+
+// Applying before saving is safe, because the office is thrown away if the save fails.
+fn apply_and_save(edit office: Office, edit log: wal.BlockingLog, change: Change) {
+  claim before append(_, saved) { saved == change }
+
+  office.apply(change)
+  append(edit log, change)
 }
 
 // The log would make a new journal in any folder, and so hide a mistyped path. An interrupted
