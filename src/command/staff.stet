@@ -4,10 +4,11 @@ pub module
 import io
 import rules/certificate { Ruling }
 import rules/changes { Change, Refusal }
+import rules/office { Office }
 import rules/ranking { Eligible }
 import storage/journal { JournalError }
 import ./history
-import ./options { Command, Rule }
+import ./options { Command, Create, Rule, Why }
 import ./problems
 import ./reports
 
@@ -26,7 +27,47 @@ pub fn run(folder: Path, command: Command) -> u8 {
   0
 }
 
+// Returns whether this is the change that the command asks of this office.
+spec fn asks_for(command: Command, office: Office, change: Change) -> Bool {
+  match change {
+    :create(register, title) => command == :create(register, Create { title })
+    :add(register, eligible) => command is :add(to, id, given)
+      and (to, id, given.name) == (register, eligible.id, eligible.name)
+      and (given.score, given.applied, given.preference)
+        == (eligible.score, eligible.applied, eligible.preference)
+    :strike(register, candidate, reason) => command == :strike(register, candidate, Why { reason })
+    :issue(issued) => command is :issue(register, id, given)
+      and (register, id, given.manager) == (issued.register, issued.id, issued.manager)
+      and office.registers.has(register)
+      and issued.names.size == min(given.names, office.registers[register].eligibles.size)
+    :object(id, candidate, reason) => command == :object(id, candidate, Why { reason })
+    :rule(id, candidate, ruling) => {
+      given = Rule { official: ruling.official, reason: ruling.reason }
+      command
+        == if ruling.is_approved {
+          :approve(id, candidate, given)
+        } else {
+          :deny(id, candidate, given)
+        }
+    }
+    :close(id, :selected(chosen)) => command == :select(id, chosen)
+    :close(id, :returned(reason)) => command == :return_unused(id, Why { reason })
+    :close(id, :cancelled(reason)) => command == :cancel(id, Why { reason })
+  }
+}
+
 fn perform(folder: Path, command: Command) -> Text {
+  // A command saves just what it was asked to, once. So only `approve` approves, and a report
+  // saves nothing.
+  claim before journal.apply_and_save(office, _, change) {
+    asks_for(command, office, change) and journal.apply_and_save never called
+  }
+
+  claim if succeeds
+      and command is not :init | :registers | :list(_) | :certificates(_) | :history(_) {
+    journal.commit returned _
+  }
+
   match command {
     :init => {
       journal.init(folder)
