@@ -4,17 +4,33 @@ pub module
 
 part requirements
 
-import ./certificate { Certificate, ClosedCertificate, OpenCertificate, Outcome, is_fair }
+import ./certificate {
+  Certificate, ClosedCertificate, ObjectionStatus, OpenCertificate, Outcome, Ruling, is_fair,
+}
 import ./changes { Change, Refusal }
 import ./fields { CandidateId, CertificateId, Line, RegisterId }
+import ./past
 import ./ranking { Eligible }
-import ./register { Register }
+import ./register { Register, same_eligibles_rank_alike }
 
 pub type Office {
   pub readonly registers: Map<RegisterId, Register>,
   pub readonly open: Map<CertificateId, OpenCertificate>,
   pub readonly closed: Map<CertificateId, ClosedCertificate>,
+  pub readonly changes: ProofOnly<List<Change>> = proof_only([]),
 }
+  // All that the office knows follows from the changes that it has accepted.
+  claim every id: RegisterId { @title(id) == past.title(@changes, id) }
+  claim every id: RegisterId, candidate: CandidateId {
+    @listing(id, candidate) == past.listing(@changes, id, candidate)
+  }
+
+  claim every id: CertificateId { @issued(id) == past.issued(@changes, id) }
+  claim every id: CertificateId { @outcome(id) == past.outcome(@changes, id) }
+  claim every id: CertificateId, candidate: CandidateId {
+    @objection(id, candidate) == past.objection(@changes, id, candidate)
+  }
+
   claim every id, _ in @open { not @closed.has(id) }
   claim every _, outstanding in @open { @registers.has(outstanding.certificate.register) }
 
@@ -96,6 +112,8 @@ pub fn Office.apply(edit self, change: Change) fails Refusal {
   // Every fair change is accepted, and no other.
   claim succeeds == (old self).allows(change)
 
+  claim if succeeds { @changes == old @changes + [change] }
+
   // A change that's refused leaves no trace.
   claim if fails { identical(self, old self) }
 
@@ -150,16 +168,10 @@ pub fn Office.apply(edit self, change: Change) fails Refusal {
   match change {
     :create(register, title) => @create(register, title)
     :add(register, eligible) => @add(register, eligible)
-    :strike(register, candidate, _) => @strike(register, candidate)
+    :strike(register, candidate, reason) => @strike(register, candidate, reason)
     :issue(certificate) => @issue(certificate)
-    :object(id, candidate, _) => {
-      @check_open(id)
-      @open[id].object(candidate)
-    }
-    :rule(id, candidate, ruling) => {
-      @check_open(id)
-      @open[id].rule(candidate, ruling)
-    }
+    :object(id, candidate, reason) => @object(id, candidate, reason)
+    :rule(id, candidate, ruling) => @rule(id, candidate, ruling)
     :close(id, outcome) => @close(id, outcome)
   }
 }
@@ -167,6 +179,7 @@ pub fn Office.apply(edit self, change: Change) fails Refusal {
 fn Office.create(edit self, id: RegisterId, title: Line) {
   if @registers.has(id) { fail Refusal.register_exists(id) }
   @registers[id] = Register.new(title)
+  @changes = proof_only(@changes + [Change.create(id, title)])
 }
 
 fn Office.add(edit self, id: RegisterId, eligible: Eligible) {
@@ -182,11 +195,13 @@ fn Office.add(edit self, id: RegisterId, eligible: Eligible) {
   }
 
   @registers[id].add(eligible)
+  @changes = proof_only(@changes + [Change.add(id, eligible)])
 }
 
-fn Office.strike(edit self, id: RegisterId, candidate: CandidateId) {
+fn Office.strike(edit self, id: RegisterId, candidate: CandidateId, reason: Line) {
   if not @register(id).eligibles.has(candidate) { fail Refusal.not_on_register(candidate) }
   @registers[id].remove([candidate])
+  @changes = proof_only(@changes + [Change.strike(id, candidate, reason)])
 }
 
 fn Office.issue(edit self, certificate: Certificate) {
@@ -199,10 +214,24 @@ fn Office.issue(edit self, certificate: Certificate) {
   }
 
   none = @open.put(id, OpenCertificate.new(certificate)) else panic("the id was free")
+  @changes = proof_only(@changes + [Change.issue(certificate)])
+}
+
+fn Office.object(edit self, id: CertificateId, candidate: CandidateId, reason: Line) {
+  @check_open(id)
+  @open[id].object(candidate)
+  @changes = proof_only(@changes + [Change.object(id, candidate, reason)])
+}
+
+fn Office.rule(edit self, id: CertificateId, candidate: CandidateId, ruling: Ruling) {
+  @check_open(id)
+  @open[id].rule(candidate, ruling)
+  @changes = proof_only(@changes + [Change.rule(id, candidate, ruling)])
 }
 
 fn Office.close(edit self, id: CertificateId, outcome: Outcome) {
   claim succeeds == (old self).allows(:close(id, outcome))
+  claim if succeeds { @changes == old @changes + [Change.close(id, outcome)] }
   claim if fails { identical(self, old self) }
   claim if succeeds {
     (old @open).has(id)
@@ -236,6 +265,7 @@ fn Office.close(edit self, id: CertificateId, outcome: Outcome) {
 
   outstanding = @open.swap_remove(id) else panic("it was open")
   @closed[id] = outstanding.close(outcome)
+  @changes = proof_only(@changes + [Change.close(id, outcome)])
 }
 
 fn Office.check_selection(self, id: CertificateId, chosen: [CandidateId]) {

@@ -50,6 +50,15 @@ pub fn Register.ranked(self) -> List<Eligible> {
   names
 }
 
+// The order doesn't depend on who was entered first, or on who has come and gone.
+pub proof fn same_eligibles_rank_alike(a: Register, b: Register) {
+  require every id: CandidateId { a.eligibles.get(id) == b.eligibles.get(id) }
+
+  claim a.ranked() == b.ranked()
+
+  same_members_sorted(a.ranked(), b.ranked(), (x, y) => x.outranks(y))
+}
+
 // Returns the `count` highest-standing eligibles, or all of them if there are fewer.
 pub fn Register.top(self, count: Size) -> List<Eligible> {
   claim result.size == min(count, @eligibles.size)

@@ -7,6 +7,24 @@ spec fn Office.is_approved(self, id: CertificateId, candidate: CandidateId) -> B
     or (@closed.has(id) and @closed[id].objections.get(candidate) == :approved)
 }
 
+pub spec fn Office.title(self, register: RegisterId) -> Line? {
+  if @registers.has(register) { @registers[register].title } else { none }
+}
+
+pub spec fn Office.issued(self, id: CertificateId) -> Certificate? {
+  if @open.has(id) { return @open[id].certificate }
+  if @closed.has(id) { @closed[id].certificate } else { none }
+}
+
+pub spec fn Office.objection(self, id: CertificateId, candidate: CandidateId) -> ObjectionStatus? {
+  if @open.has(id) { return @open[id].objections.get(candidate) }
+  if @closed.has(id) { @closed[id].objections.get(candidate) } else { none }
+}
+
+pub spec fn Office.outcome(self, id: CertificateId) -> Outcome? {
+  if @closed.has(id) { @closed[id].outcome } else { none }
+}
+
 // Returns a candidate's details, if they're on that register.
 pub spec fn Office.listing(self, register: RegisterId, candidate: CandidateId) -> Eligible? {
   if @registers.has(register) { @registers[register].eligibles.get(candidate) } else { none }
@@ -70,5 +88,45 @@ spec fn moves(change: Change, candidate: CandidateId) -> Bool {
     :strike(_, struck, _) => struck == candidate
     :close(_, :selected(chosen)) => chosen.has(candidate)
     :create(_, _) | :issue(_) | :object(_, _, _) | :rule(_, _, _) | :close(_, _) => false
+  }
+}
+
+// Two offices that have accepted the same changes rank each register alike, hold each certificate
+// in the same state, and would accept the same change next.
+pub proof fn same_changes_give_the_same_office(a: Office, b: Office) {
+  require a.changes == b.changes
+
+  claim every id: RegisterId { a.title(id) == b.title(id) }
+  claim every id, register in a.registers {
+    b.registers.has(id) and register.ranked() == b.registers[id].ranked()
+  }
+
+  claim every id: CertificateId {
+    a.open.has(id) == b.open.has(id)
+      and a.issued(id) == b.issued(id)
+      and a.outcome(id) == b.outcome(id)
+  }
+
+  claim every id: CertificateId, candidate: CandidateId {
+    a.objection(id, candidate) == b.objection(id, candidate)
+  }
+
+  claim every change: Change { a.allows(change) == b.allows(change) }
+
+  prove every id: RegisterId, candidate: CandidateId {
+    a.listing(id, candidate) == b.listing(id, candidate)
+  }
+
+  prove every id, register in a.registers {
+    b.registers.has(id) and register.ranked() == b.registers[id].ranked()
+  } by {
+    prove a.title(id) == b.title(id)
+    prove every candidate: CandidateId {
+      register.eligibles.get(candidate) == b.registers[id].eligibles.get(candidate)
+    } by {
+      prove a.listing(id, candidate) == b.listing(id, candidate)
+    }
+
+    same_eligibles_rank_alike(register, b.registers[id])
   }
 }
