@@ -2,6 +2,7 @@
 import cli
 import command/options { Options }
 import command/staff
+import rules/office { Office }
 import server/wal
 import storage/journal
 
@@ -14,8 +15,9 @@ claim before journal.apply_and_save(office, _, change) {
   }
 }
 
-// There's no other way to write an entry.
+// There's no other way to write an entry, or to change an office.
 claim never uses wal.BlockingLog.append except [journal.apply_and_save]
+claim never uses Office.apply except [journal.apply_and_save, journal.replay]
 
 fn main() -> u8 {
   given = cli.read<Options>("eligibles", reject_repeats: true) catch e { return cli.report(e) }

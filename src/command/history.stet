@@ -9,6 +9,8 @@ import storage/journal { Entry }
 import ./reports
 
 pub fn report(office: Office, entries: [Entry], id: CertificateId) -> Text {
+  proved require office.changes == entries.map(entry => entry.change)
+
   certificate = office.certificate(id)
   var text =
     "Certificate {id} from {certificate.register} ({office.register(certificate.register).title})\n"

@@ -6,7 +6,7 @@ import bytes { Bytes }
 import error
 import io
 import rules/changes { Change }
-import rules/office { Office, session }
+import rules/office { Office, same_changes_give_the_same_office, session }
 import server/wal
 
 const log_name = "journal"
@@ -38,6 +38,8 @@ pub fn read<R: Owned, E>(folder: Path, look: fn(Office, [Entry]) -> R fails E) -
   session((edit office) => {
     var entries = List<Entry>()
     wal.read(folder, log_name, record => {
+      claim if result { took_in(record, old office.changes, office.changes) }
+
       entries.push(replay(edit office, record) else return false)
       true
     }) catch e {
@@ -66,11 +68,11 @@ pub fn commit<E>(folder: Path, propose: fn(Office) -> Change fails E) -> Change 
   _lock = io.lock("{folder}/")
 
   session((edit office) => {
-    var log = wal.open_blocking(
-      folder,
-      log_name,
-      record => replay(edit office, record) is not none,
-    ) catch e {
+    var log = wal.open_blocking(folder, log_name, record => {
+      claim if result { took_in(record, old office.changes, office.changes) }
+
+      replay(edit office, record) is not none
+    }) catch e {
       fail JournalError.unreadable(e)
     }
 
@@ -95,17 +97,49 @@ fn exists(folder: Path) -> Bool {
   io.exists("{folder}/{log_name}.0") and io.exists("{folder}/{log_name}.1")
 }
 
+// Returns whether a replay has gained just one change, which is the one that was saved in `record`.
+spec fn took_in(record: [u8], before: [Change], after: [Change]) -> Bool {
+  every entry: Entry {
+    if bytes.spells(record, entry) { after == before + [entry.change] }
+  }
+}
+
 // Returns none for a record that can't be read, or that the rules refuse. Either stops the replay.
 fn replay(edit office: Office, record: [u8]) -> Entry? {
+  claim every entry: Entry {
+    if bytes.spells(record, entry) and (old office).allows(entry.change) { result == entry }
+  }
+
+  claim if result is some(entry) { office.changes == old office.changes + [entry.change] }
+  claim if result is not none { took_in(record, old office.changes, office.changes) }
+  claim if result is none { identical(office, old office) }
+
   entry = try bytes.try_decode<Entry>(record)
   office.apply(entry.change) catch _ { return none }
   entry
 }
 
 fn append(edit log: wal.BlockingLog, change: Change) {
+  // It writes one record, which holds this change.
+  claim before wal.BlockingLog.append(_, record) {
+    wal.BlockingLog.append never called
+      and any Clock.now() returned at { bytes.spells(record, Entry { at, change }) }
+  }
+
   log.append(bytes.encode(Entry { at: Clock.now(), change })) catch e {
     fail if e.had_no_effect() { JournalError.not_saved(e) } else { JournalError.maybe_saved(e) }
   }
+}
+
+// One step of any session, beside a replay that has kept up so far. The replay accepts whatever the
+// session saved, and so goes on holding the same changes, which give the same office.
+pub fn replay_keeps_up(edit original: Office, edit replayed: Office, entry: Entry) -> Bool {
+  proved require original.changes == replayed.changes
+  claim result and original.changes == replayed.changes
+
+  proof same_changes_give_the_same_office(original, replayed)
+  original.apply(entry.change) catch _ { return true }
+  replay(edit replayed, bytes.encode(entry)) == entry
 }
 
 // An entry reads back exactly as it was written.
