@@ -31,6 +31,11 @@ pub fn Eligible.outranks(self, other: Eligible) -> Bool {
     not result
   }
 
+  // The earlier application breaks a tie, whatever the categories of preference, and then the id.
+  claim if @score == other.score and (@preference is none) == (other.preference is none) {
+    result == (@applied < other.applied or (@applied == other.applied and @id < other.id))
+  }
+
   if @score != other.score { return @score > other.score }
   if @has_preference() != other.has_preference() { return @has_preference() }
   if @applied != other.applied { return @applied < other.applied }
