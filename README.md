@@ -26,7 +26,20 @@ Build it with `stet build -o tmp/eligibles`, and put that on your PATH. The firs
 | Print | `registers`, `list`, `certificates`, `history` |
 | See which certificates still have to be closed | `certificates --open` |
 
-`eligibles data COMMAND --help` lists a command's options. The exit code is 0 for success, 1 for a refusal, 2 for a bad command line, 3 if the journal couldn't be used and nothing was changed, and 4 if the disk failed and the change may have been saved. After a 4 or a crash, check whether the change is there. Staff choose each certificate's id, so repeating an `issue` can't make a second one.
+`eligibles data COMMAND --help` lists a command's options.
+
+| Exit code | Meaning | Was the change saved? |
+|-|-|-|
+| 0 | Success | Yes |
+| 1 | The rules refused it | No |
+| 2 | The command line is wrong | No |
+| 3 | The journal couldn't be used | No |
+| 4 | The disk failed during the save | Perhaps |
+| 5 | The output couldn't be written | Yes |
+| 141 | The output's reader stopped early, as `head` does | Yes |
+| 101, 102 | A bug in the program, or no memory left. `--help` also gives 101 if it can't print | Perhaps |
+
+After a "perhaps" or a crash, check whether the change is there. `history` prints a certificate's names again. Staff choose each certificate's id, so repeating an `issue` can't make a second one.
 
 Commands may run at the same time, and take turns. The journal's files belong to the account that ran `init`, and no other may read them. To back up, copy the whole folder while no command is running. A copy that was cut short looks like a crash, and opens without its last entries.
 

@@ -90,6 +90,15 @@ test "a certificate has the top three names, and stays open until it's closed" w
   })
 }
 
+test "a change is saved even if nobody reads its confirmation" with scenarios {
+  with_clerks(() => {
+    process = scenarios.start_command("data issue clerk c1 --to Gray")
+    process.close_output()
+    expect process.wait_for_exit(10s) == 141 and process.stderr() == ""
+    expect run("history c1").contains("Status: open\n")
+  })
+}
+
 const bob_is_passed_over = "that selects a nonveteran over a higher-standing preference eligible with no approved objection: bob"
 
 test "a selection that passes over a veteran is refused, and a fair one is recorded"

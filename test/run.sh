@@ -36,3 +36,11 @@ expect_exit 0 select 2027-001 cal
 expect_exit 0 history 2027-001
 expect_text out 'Objection to bob approved by R. Hale: Confirmed'
 expect_text out 'Closed: selected cal'
+
+# A certificate that couldn't be printed is still issued, and the command says so.
+code=0
+eligibles issue clerk 2027-002 --to 'M. Gray' >&- 2> err || code=$?
+[ "$code" = 5 ] || { echo "expected exit code 5 for lost output, but got $code"; exit 1; }
+expect_text err 'any change was saved, but the output was lost'
+expect_exit 0 certificates --open
+expect_text out 2027-002

@@ -7,8 +7,10 @@ import ./reports
 
 pub table Exit   | code: u8 {
   refused        | 1
-  journal_failed | 3  // The journal couldn't be used, and nothing was changed.
-  uncertain      | 4  // The change may or may not have been saved.
+  journal_failed | 3    // The journal couldn't be used, and nothing was changed.
+  uncertain      | 4    // The change may or may not have been saved.
+  output_lost    | 5    // The command was carried out, and any change was saved.
+  pipe_closed    | 141  // The same, but the reader stopped early, as `head` does.
 }
 
 pub fn report(exit: Exit, message: Str) -> u8 {
@@ -23,6 +25,11 @@ pub fn report_journal_error(problem: JournalError) -> u8 {
     :maybe_saved(e) =>
       report(:uncertain, "the change may have been saved, so check: {e.operator_message()}")
   }
+}
+
+pub fn report_lost_output(problem: io.Error) -> u8 {
+  if problem.reason is :closed { return Exit.pipe_closed.code }
+  report(:output_lost, "any change was saved, but the output was lost: {problem}")
 }
 
 pub fn explain(refusal: Refusal) -> Text {

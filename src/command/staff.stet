@@ -23,7 +23,7 @@ pub fn run(folder: Path, command: Command) -> u8 {
   }
 
   // The journal is unlocked by now, so a slow reader of the output holds nobody up.
-  for line in output.lines() { Console.print(line) }
+  io.write_stdout(output) catch e { return problems.report_lost_output(e) }
   0
 }
 
