@@ -3,7 +3,7 @@ import server/scenarios {
   CommandResult, check_all_or_nothing, check_concurrent, read_file_bytes, run_command, write_file,
 }
 import ./main
-import ./sessions { run, set_up_clerks }
+import ./sessions { expect_refusal, run, set_up_clerks }
 
 // The second certificate has an objection that's waiting for a ruling.
 fn with_two_certificates(scene: fn()) {
@@ -38,6 +38,29 @@ test "whatever fails, init can be run again" with scenarios {
   scenarios.run(main.main, autostart: false, () => check_all_or_nothing("data init", reads: [
     "data registers",
   ]))
+}
+
+// Opening the log takes three syncs, so the fourth is the one that saves the entry.
+table Failure   | fault: scenarios.DiskFault | exit_code: Int {
+  full          | :full                      | 3
+  broken        | :error                     | 3
+  while_opening | :error_after(2)            | 3
+  while_saving  | :error_after(3)            | 4
+}
+
+test "when the disk fails, the exit code says whether the change may have been saved"
+    with scenarios {
+  failure = each(Failure.all)
+  with_two_certificates(() => {
+    scenarios.set_disk_fault(failure.fault)
+    outcome = run_command("data issue clerk c3 --to Gray")
+    expect outcome.exit_code == failure.exit_code and outcome.stdout == ""
+
+    scenarios.set_disk_fault(:ok)
+    if outcome.exit_code == 3 { expect_refusal("history c3", "there's no certificate c3") }
+    _ = run_command("data issue clerk c3 --to Gray")
+    expect run("certificates").count("c3") == 1
+  })
 }
 
 test "two commands at once act as if one ran after the other" with scenarios {

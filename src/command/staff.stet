@@ -6,6 +6,7 @@ import rules/certificate { Ruling }
 import rules/changes { Change, Refusal }
 import rules/office { Office }
 import rules/ranking { Eligible }
+import server/wal
 import storage/journal { JournalError }
 import ./history
 import ./options { Command, Create, Rule, Why }
@@ -14,6 +15,14 @@ import ./reports
 
 // Returns the exit code.
 pub fn run(folder: Path, command: Command) -> u8 {
+  // The code tells staff whether the change was saved, as README.md's table says.
+  claim (result is 0 | 5 | 141) == (perform returned _)
+  claim if result == 1 { wal.BlockingLog.append never called }
+  claim if result == 3 {
+    wal.BlockingLog.append never returned _
+      and every wal.BlockingLog.append failed problem { problem.had_no_effect() }
+  }
+
   output = perform(folder, command) catch e {
     return match e {
       Refusal(refusal) => problems.report(:refused, problems.explain(refusal))
