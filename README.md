@@ -41,7 +41,9 @@ Build it with `stet build -o tmp/eligibles`, and put that on your PATH. The firs
 
 After a "perhaps" or a crash, check whether the change is there. `history` prints a certificate's names again. Staff choose each certificate's id, so repeating an `issue` can't make a second one.
 
-Commands may run at the same time, and take turns. The journal's files belong to the account that ran `init`, and no other may read them. To back up, copy the whole folder while no command is running. A copy that was cut short looks like a crash, and opens without its last entries.
+Commands may run at the same time, and take turns. The journal's files belong to the account that ran `init`, and no other may read them. To back up, copy the whole folder while no command is running.
+
+Damage that has an intact entry after it stops every command with exit code 3. **Damage at the end of the journal can go unnoticed.** If a copy was cut short, or a disk zeroed the last sectors, that looks like a crash, and the journal may open as it stood earlier, with no warning and without several confirmed entries. Such a loss is only reported if it reaches back to where the log last rewrote its file, which it does at irregular times, so there's no fixed limit on the entries lost. Compare a backup with the original when you make it, and after a restore or a disk fault, check that the latest changes are there.
 
 Each command replays the whole journal. With 200,000 eligibles and 10,000 certificates, one takes under a second and about 200 MB at most.
 

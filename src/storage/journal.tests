@@ -99,3 +99,73 @@ fn open_states(office: Office) -> List<(Certificate, Objections)> {
 fn closed_states(office: Office) -> List<(Certificate, Objections, Outcome)> {
   office.closed.map((_, closed) => (closed.certificate, closed.objections, closed.outcome))
 }
+
+const entry_count = 20
+
+fn numbered(n: Int) -> Change { :create(RegisterId("r{n}"), "Title {n} of a register") }
+
+// Saves `entry_count` changes, and returns the name and the used bytes of the file that holds them.
+// The log moves between its two files as it sees fit.
+fn fill_journal() -> (Text, List<u8>) {
+  init("data")
+  for n in 0..entry_count { _ = commit("data", _ => numbered(n)) }
+  name = if Fs.files["data/journal.0"].contains("Title") {
+    "data/journal.0"
+  } else {
+    "data/journal.1"
+  }
+
+  var contents = copy Fs.files[name]
+  while contents.last() == 0 { _ = contents.pop() }
+  (name, contents)
+}
+
+fn position_of(contents: [u8], n: Int) -> Int {
+  contents.find_bytes("Title {n} ") else panic("that entry was saved")
+}
+
+// Returns none if the journal is reported as damaged.
+fn changes_unless_damaged() -> List<Change>? {
+  saved_changes() catch JournalError.unreadable(_) { none }
+}
+
+test "damage is reported wherever an intact entry follows it" {
+  (name, contents) = fill_journal()
+  width = each(1, 512)
+  for start in 0..position_of(contents, entry_count - 2) - width {
+    var damaged = copy contents
+    for at in start..start + width {
+      damaged[at] = if width == 1 { damaged[at] ^ 1 } else { 0 }
+    }
+
+    Fs.files[name] = damaged
+    expect changes_unless_damaged() is none
+  }
+
+  Fs.files[name] = contents
+  expect saved_changes() == List.filled_by(entry_count, n => numbered(n))
+}
+
+// This is the limit that README.md and NOTES.md give.
+test "a journal that has lost its end is reported, or else opens as it once stood" {
+  (name, contents) = fill_journal()
+  is_zeroed = each(false, true)
+  var most_lost = 0, report_count = 0
+  for end in 0..contents.size {
+    var damaged = copy contents[..end]
+    if is_zeroed { damaged.grow_to(contents.size, 0) }
+    Fs.files[name] = damaged
+    found = changes_unless_damaged() else {
+      report_count += 1
+      continue
+    }
+
+    // It has every entry before the damage, and none from beyond it.
+    expect found == List.filled_by(found.size, n => numbered(n))
+    expect found.size == 0 or position_of(contents, found.size - 1) < end
+    expect found.size >= entry_count - 1 or end <= position_of(contents, found.size + 1)
+    most_lost = max(most_lost, entry_count - found.size)
+  }
+
+  expect report_count > 0 and most_lost > 1
+}
