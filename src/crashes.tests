@@ -84,7 +84,7 @@ test "a damaged entry stops every command, even if it's the last one" with scena
     journal[journal.find_bytes(word) else panic("it has the word")] = 'X'
     write_file("data/journal.0", journal)
 
-    outcome = run_command(each("data list clerk", "data select c1 ann"))
+    outcome = run_command(each("data list clerk", "data select c1 ann", "data init"))
     expect outcome.exit_code == 3 and outcome.stdout == ""
     expect read_file_bytes("data/journal.0") == journal
   })

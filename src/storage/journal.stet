@@ -27,7 +27,15 @@ pub fn init(folder: Path) {
   _lock = io.lock("{folder}/")
 
   // This opens a journal that's already there too, since an interrupted run may not have synced it.
-  _ = wal.open_blocking(folder, log_name, _ => true) catch e { fail JournalError.not_saved(e) }
+  session((edit office) => {
+    _ = wal.open_blocking(
+      folder,
+      log_name,
+      record => replay(edit office, record) is not none,
+    ) catch e {
+      fail JournalError.not_saved(e)
+    }
+  })
 }
 
 // Rebuilds the office, and gives it to `look` along with the entries that it was built from.

@@ -48,6 +48,7 @@ test "a record that can't be read, or that the rules refuse, stops the replay" {
   write_unchecked(each(repeated, copy "junk".bytes))
   expect saved_changes() fails :unreadable(_)
   expect commit("data", _ => :create(RegisterId("typist"), "Typist")) fails :unreadable(_)
+  expect init("data") fails :not_saved(_)
 }
 
 test "replay rebuilds the office that the original session held" {
