@@ -200,6 +200,38 @@ test "a history has all that bore on the certificate while it was open" with sce
   })
 }
 
+test "a history leaves out other registers, and people who aren't on the certificate"
+    with scenarios {
+  with_clerks(() => {
+    for command in [
+      "create typist --title Typist",
+      "issue clerk c1 --to Gray --names 2",
+      "issue clerk c2 --to Moss",
+      "add typist ann --name 'Ann Ash' --score 70 --applied 2026-11-04",
+      "strike typist ann --reason 'On another register'",
+      "strike clerk dee --reason 'Not on the certificate'",
+      "select c2 cal bob",
+    ] {
+      _ = run(command)
+    }
+
+    events = run("history c1")
+      .lines()
+      .filter_map(line => line.cut_text(" UTC  ").1.map(event => Text(event)))
+    expect events == ["Issued to Gray", "Certificate c2 selected bob"]
+  })
+}
+
+test "an objection is only awaited until it's ruled on" with scenarios {
+  with_clerks(() => {
+    _ = run("issue clerk c1 --to Gray")
+    _ = run("object c1 bob --reason 'No license'")
+    expect run("history c1").contains("Status: open, awaiting a ruling on bob\n")
+    _ = run("{each("approve", "deny")} c1 bob --by Hale --reason Reviewed")
+    expect run("history c1").contains("Status: open\n")
+  })
+}
+
 test "an open certificate has a history too" with scenarios {
   with_clerks(() => {
     _ = run("issue clerk c1 --to Gray")

@@ -1,6 +1,7 @@
 #!/bin/sh
 # Runs the built program, $PROGRAM, on a real disk. It starts in an empty folder.
 set -eu
+umask 022
 
 eligibles() { "$PROGRAM" data "$@"; }
 
@@ -22,6 +23,11 @@ expect_text() {
 expect_exit 3 registers
 expect_exit 0 init
 expect_exit 0 create clerk --title Clerk
+
+# No other account may read the journal.
+ls -ld data data/* | cut -c 5-10 | sort -u > modes
+[ "$(cat modes)" = ------ ] || { ls -ld data data/*; exit 1; }
+
 expect_exit 0 add clerk cal --name 'Cal Cho' --score 90 --applied 2026-11-02
 expect_exit 0 add clerk bob --name 'Bob Bay' --score 90 --applied 2026-11-03 --preference cp
 expect_exit 0 list clerk

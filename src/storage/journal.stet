@@ -40,6 +40,9 @@ pub fn init(folder: Path) {
 
 // Rebuilds the office, and gives it to `look` along with the entries that it was built from.
 pub fn read<R: Owned, E>(folder: Path, look: fn(Office, [Entry]) -> R fails E) -> R {
+  // It waits for its turn, or it could show a change that's still being saved, and may yet fail.
+  claim before wal.read(_, _, _) { io.lock returned _ }
+
   if not exists(folder) { fail JournalError.missing }
   _lock = io.lock("{folder}/", shared: true)
 
