@@ -17,6 +17,8 @@ import ./reports
 pub fn run(folder: Path, command: Command) -> u8 {
   // The code tells staff whether the change was saved, as README.md's table says.
   claim (result is 0 | 5 | 141) == (perform returned _)
+  claim result is 0 | 1 | 3 | 4 | 5 | 141
+  claim (result == 1) == (perform failed Refusal)
   claim if result == 1 { wal.BlockingLog.append never called }
   claim if result == 3 {
     wal.BlockingLog.append never returned _
@@ -34,6 +36,10 @@ pub fn run(folder: Path, command: Command) -> u8 {
   // The journal is unlocked by now, so a slow reader of the output holds nobody up.
   io.write_stdout(output) catch e { return problems.report_lost_output(e) }
   0
+}
+
+spec fn is_change(command: Command) -> Bool {
+  command is not :init | :registers | :list(_) | :certificates(_) | :history(_)
 }
 
 // Returns whether this is the change that the command asks of this office.
@@ -72,9 +78,11 @@ fn perform(folder: Path, command: Command) -> Text {
     asks_for(command, office, change) and journal.apply_and_save never called
   }
 
-  claim if succeeds
-      and command is not :init | :registers | :list(_) | :certificates(_) | :history(_) {
-    journal.commit returned _
+  claim if succeeds and is_change(command) { journal.commit returned _ }
+
+  // It refuses no change of its own accord. A draft only fails if there's no such register.
+  claim if fails Refusal and is_change(command) {
+    journal.apply_and_save failed Refusal or Office.draft failed _
   }
 
   match command {

@@ -30,7 +30,8 @@ pub spec fn Office.listing(self, register: RegisterId, candidate: CandidateId) -
   if @registers.has(register) { @registers[register].eligibles.get(candidate) } else { none }
 }
 
-// Returns whether a change has to be accepted.
+// Returns whether a change has to be accepted. That a new certificate has the top names is a rule
+// on what's saved, in main.stet.
 pub spec fn Office.allows(self, change: Change) -> Bool {
   match change {
     :create(register, _) => not @registers.has(register)

@@ -5,7 +5,7 @@ pub module
 import bytes { Bytes }
 import error
 import io
-import rules/changes { Change }
+import rules/changes { Change, Refusal }
 import rules/office { Office, same_changes_give_the_same_office, session }
 import server/wal
 
@@ -96,6 +96,7 @@ pub fn commit<E>(folder: Path, propose: fn(Office) -> Change fails E) -> Change 
 // Applying before saving is safe, because the office is thrown away if the save fails.
 fn apply_and_save(edit office: Office, edit log: wal.BlockingLog, change: Change) {
   claim before append(_, saved) { saved == change }
+  claim (fails Refusal) == not (old office).allows(change)
 
   office.apply(change)
   append(edit log, change)
@@ -147,6 +148,9 @@ fn append(edit log: wal.BlockingLog, change: Change) {
 pub fn replay_keeps_up(edit original: Office, edit replayed: Office, entry: Entry) -> Bool {
   proved require original.changes == replayed.changes
   claim result and original.changes == replayed.changes
+  claim if (old original).allows(entry.change) {
+    replayed.changes == old replayed.changes + [entry.change]
+  }
 
   proof same_changes_give_the_same_office(original, replayed)
   original.apply(entry.change) catch _ { return true }
