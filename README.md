@@ -48,17 +48,29 @@ Damage that has an intact entry after it stops every command with exit code 3. *
 Each command replays the whole journal. With 200,000 eligibles and 10,000 certificates, one takes under a second and about 200 MB at most.
 
 ## What's proved
-- No certificate is closed by selecting a nonveteran over a preference eligible on it who stands higher, or has an equal or higher score, unless an objection to that eligible was approved. An approval only comes from a ruling on that eligible for that certificate.
-- A higher score stands higher, a preference eligible stands above a nonveteran with an equal score, and two candidates never tie.
-- A drafted certificate has the register's top names in order, and skips nobody.
+- No certificate is closed by selecting a nonveteran over a preference eligible on it who stands higher, or has an equal or higher score, unless an objection to that eligible was approved. An approval only comes from a ruling on that eligible for that certificate, and only the `approve` command saves one.
+- A higher score stands higher, and a preference eligible stands above a nonveteran with an equal score. Other ties go to the earlier application and then the id, so two candidates never tie.
+- Every certificate that a command saves has the top names of its register as that stands just then, in order, and skips nobody. It has as many as were asked for, or everyone if there are fewer.
 - An open certificate keeps its names, and stops being open only by being closed. It can always be returned or cancelled, and once it's closed it never changes.
 - Whoever is selected was on the certificate and still on its register, and leaves that register.
-- A refused change alters nothing and isn't written. A change is only confirmed after the log has accepted it, and an entry decodes to exactly what was encoded.
+- Every change that the rules allow is accepted, including every fair selection, and no other is. src/rules/requirements.stet spells those rules out.
+- A change leaves the other eligibles, registers and certificates alone. A refused one alters nothing and isn't written.
+- A command saves at most one change, which is the one that it was asked for, and a report saves none. A change is only confirmed after the log has accepted it. After exit code 1 the log wasn't given the change, and after 3 it either wasn't given it or said that it wasn't saved.
+- Replay accepts every entry that a session saved, and gives the same register order and certificate states, provided that the log hands back the records that it was given, in order.
+
+## Where the proofs stop
+- **At the log.** They take server/wal's word for what was saved. They say nothing of crashes, damage, or other commands that run at the same time.
+- **At this version.** Replay checks that a certificate's names were on the register, but not that they were its top. So that rule doesn't cover a journal that some other program wrote.
+- **At the command line and the output.** They begin with a command that has been parsed, and don't cover what's printed.
+- **At a panic.** They don't rule one out, or running out of memory.
+
+Ids, names, reasons and scores are checked at run time, as they're read from the command line or the journal.
 
 ## What's only tested
-- That fair changes are accepted, the tie-breaks, the rules for filing objections, and that each command asks for the right change and prints the right report. Generated sessions are compared with a plain model.
-- That replay gives the same order and certificate states as the original session. Both use the same code, and replay checks every entry against the rules again.
-- That a change is saved wholly or not at all through kills, power losses and disk failures, that damage is reported, and that commands can run at once.
+- That a command line is read correctly, and that each report and message is right, including what a history shows. Generated sessions on two registers are compared with a plain model.
+- That the log hands back what was saved, and that a change is saved wholly or not at all through kills, power losses and disk failures.
+- That damage is reported, within the limit above, and that an entry which the rules refuse stops every command.
+- That commands can run at once, that the journal is private, and which code lost output gives.
 
 ## Layout
-src/rules has the ranking and the certificates, and does no input or output. src/storage has the journal, and src/command the staff command. NOTES.md has the open questions and the smaller rules.
+src/rules has the ranking and the certificates, and does no input or output. Its requirements.stet and past.stet are only for proofs. src/storage has the journal, and src/command the staff command. NOTES.md has the open questions and the smaller rules.
