@@ -97,3 +97,24 @@ test "init doesn't put an empty journal in place of one that was lost" with scen
     expect run_command("data registers").exit_code == 3
   })
 }
+
+test "a copy that lacks the selection doesn't let the certificate be closed again" with scenarios {
+  with_two_certificates(() => {
+    _ = run("object c1 bob --reason Overage")
+    _ = run("select c1 ann")
+    journal = read_file_bytes("data/journal.0") else panic("there's a journal")
+    end = journal.find_bytes("Overage") else panic("it has the objection")
+    write_file("data/journal.0", journal[..end])
+
+    outcome = run_command(each("data history c1", "data select c1 bob", "data init"))
+    expect outcome.exit_code == 3 and outcome.stdout == ""
+  })
+}
+
+test "a copy whose files are empty isn't taken for an empty office" with scenarios {
+  with_two_certificates(() => {
+    for name in ["data/journal.0", "data/journal.1"] { write_file(name, []) }
+    outcome = run_command(each("data registers", "data create clerk --title Clerk", "data init"))
+    expect outcome.exit_code == 3 and outcome.stdout == ""
+  })
+}
