@@ -147,26 +147,52 @@ test "damage is reported wherever an intact entry follows it" {
   expect saved_changes() == List.filled_by(entry_count, n => numbered(n))
 }
 
-// This is the limit that README.md and NOTES.md give.
-test "a journal that has lost its end is reported, or else opens as it once stood" {
-  (name, contents) = fill_journal()
-  is_zeroed = each(false, true)
-  var most_lost = 0, report_count = 0
-  for end in 0..contents.size {
-    var damaged = copy contents[..end]
-    if is_zeroed { damaged.grow_to(contents.size, 0) }
-    Fs.files[name] = damaged
-    found = changes_unless_damaged() else {
-      report_count += 1
-      continue
-    }
-
-    // It has every entry before the damage, and none from beyond it.
-    expect found == List.filled_by(found.size, n => numbered(n))
-    expect found.size == 0 or position_of(contents, found.size - 1) < end
-    expect found.size >= entry_count - 1 or end <= position_of(contents, found.size + 1)
-    most_lost = max(most_lost, entry_count - found.size)
+// The journal has to be reported as damaged, to a report and to a change, or else have every entry.
+fn expect_whole_or_reported() {
+  found = changes_unless_damaged() else {
+    expect commit("data", _ => create_clerk) fails JournalError.unreadable(_)
+    return
   }
 
-  expect report_count > 0 and most_lost > 1
+  expect found == List.filled_by(entry_count, n => numbered(n))
+}
+
+fn put_back(files: Map<Text, List<u8>>) {
+  for name, contents in files { Fs.files[name] = contents }
+}
+
+test "whichever file loses its end, no confirmed entry goes missing unreported" {
+  (_, longest) = fill_journal()
+  intact = copy Fs.files
+  is_zeroed = each(false, true)
+  are_others_empty = each(false, true)
+  for name, contents in intact {
+    for end in 0..min(contents.size, longest.size) {
+      for other, saved in intact {
+        Fs.files[other] = if are_others_empty { [] } else { saved }
+      }
+
+      var damaged = copy contents[..end]
+      if is_zeroed { damaged.grow_to(contents.size, 0) }
+      Fs.files[name] = damaged
+      expect_whole_or_reported()
+    }
+  }
+
+  put_back(intact)
+  expect saved_changes().size == entry_count
+}
+
+test "a log that's put back as it once stood is reported" {
+  init("data")
+  var versions = List<Map<Text, List<u8>>>()
+  for n in 0..entry_count {
+    versions.push(copy Fs.files)
+    _ = commit("data", _ => numbered(n))
+  }
+
+  for version in versions {
+    for name in ["data/journal.0", "data/journal.1"] { Fs.files[name] = version[name] }
+    expect_whole_or_reported()
+  }
 }
