@@ -5,7 +5,7 @@
 - **Do preference points get added to a score?** The spec names none, so the score that staff enter is the final one, and all categories of preference rank alike.
 - **What is the tie-breaking data?** Here it's the date of application, earliest first, and then the candidate's id.
 - **How long may a certificate stay open?** The spec sets no deadline, and a ruling can take weeks. So a certificate stays open from one run to the next, and is listed as outstanding until staff close it. Nothing closes one automatically.
-- **Does a journal that has lost its end have to be noticed?** The spec only asks for safety in a crash. A cut copy or a zeroed last sector can look like one, so confirmed entries may go missing with no warning, and a closed certificate may be open again. Noticing that would take a second record of the journal's length, saved with every change.
+- **Should a journal with no journal.count be refused?** Earlier versions kept none, so it only gets a warning. But a copy that lacks both that file and the end of its log looks the same, and a closed certificate could be open again in it. Refusing would stop that, and would make staff run `init` once on each older journal and backup.
 
 ## Rules that must always hold
 1. No nonveteran is selected over a higher-standing preference eligible on the same certificate, unless an approved objection names that eligible for that certificate.
@@ -13,7 +13,7 @@
 3. A certificate lists the top of its register, in order, and skips nobody.
 4. No certificate is lost. Each stays outstanding until it's closed, once, by selection, return or cancellation, and then it never changes.
 5. Nobody is selected unless they're on the certificate and still on the register.
-6. A change that was confirmed survives any crash, and one that was refused leaves no trace.
+6. A change that was confirmed survives any crash, and its loss to damage is reported. One that was refused leaves no trace.
 7. Replay gives the same register order and certificate states that the original session held.
 
 ## Other rules
@@ -26,4 +26,4 @@
 - To correct an entry, strike it and add it again. Anyone who was struck or selected may be added again, but while they're on an open certificate, only with the same details.
 - An objection can only name a preference eligible on an open certificate. After a denial another may be filed, but an approval is final. One that's still waiting when the certificate closes lapses.
 - A history runs from a certificate's issue to its closing, with times in UTC. It includes strikes, restorations and selections elsewhere of its names, but not refused commands.
-- Damage that has an intact entry after it stops every command, and so does an entry that can't be read or that the rules refuse. A journal that has lost its end, by being cut short or zeroed, is either reported or opens as it stood earlier. It may then lack several confirmed entries (README.md has the limit), but never one from the middle.
+- An entry that can't be read, or that the rules refuse, stops every command as damage does.

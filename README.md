@@ -43,7 +43,9 @@ After a "perhaps" or a crash, check whether the change is there. `history` print
 
 Commands may run at the same time, and take turns. The journal's files belong to the account that ran `init`, and no other may read them. To back up, copy the whole folder while no command is running.
 
-Damage that has an intact entry after it stops every command with exit code 3. **Damage at the end of the journal can go unnoticed.** If a copy was cut short, or a disk zeroed the last sectors, that looks like a crash, and the journal may open as it stood earlier, with no warning and without several confirmed entries. Such a loss is only reported if it reaches back to where the log last rewrote its file, which it does at irregular times, so there's no fixed limit on the entries lost. Compare a backup with the original when you make it, and after a restore or a disk fault, check that the latest changes are there.
+Damage stops every command with exit code 3. So does a journal that has lost confirmed entries, as a copy that was cut short may have: the file journal.count says how many there should be. Restore a backup if you can. To go on without the lost entries, remove journal.count, run `init` and make those changes again.
+
+If journal.count is missing, commands go on with a warning, until `init` or a change starts a new one. That's to be expected of a journal from an earlier version. **After a restore, it means that the copy may be incomplete.**
 
 Each command replays the whole journal. With 200,000 eligibles and 10,000 certificates, one takes under a second and about 200 MB at most.
 
@@ -69,7 +71,7 @@ Ids, names, reasons and scores are checked at run time, as they're read from the
 ## What's only tested
 - That a command line is read correctly, and that each report and message is right, including what a history shows. Generated sessions on two registers are compared with a plain model.
 - That the log hands back what was saved, and that a change is saved wholly or not at all through kills, power losses and disk failures.
-- That damage is reported, within the limit above, and that an entry which the rules refuse stops every command.
+- That damage and lost entries are reported, and that an entry which the rules refuse stops every command.
 - That commands can run at once, that the journal is private, and which code lost output gives.
 
 ## Layout

@@ -40,12 +40,13 @@ test "whatever fails, init can be run again" with scenarios {
   ]))
 }
 
-// Opening the log takes three syncs, so the fourth is the one that saves the entry.
-table Failure   | fault: scenarios.DiskFault | exit_code: Int {
-  full          | :full                      | 3
-  broken        | :error                     | 3
-  while_opening | :error_after(2)            | 3
-  while_saving  | :error_after(3)            | 4
+// Opening the log takes three syncs, so the fourth saves the entry, and the fifth the tally.
+table Failure    | fault: scenarios.DiskFault | exit_code: Int {
+  full           | :full                      | 3
+  broken         | :error                     | 3
+  while_opening  | :error_after(2)            | 3
+  while_saving   | :error_after(3)            | 4
+  while_counting | :error_after(4)            | 4
 }
 
 test "when the disk fails, the exit code says whether the change may have been saved"
@@ -116,5 +117,31 @@ test "a copy whose files are empty isn't taken for an empty office" with scenari
     for name in ["data/journal.0", "data/journal.1"] { write_file(name, []) }
     outcome = run_command(each("data registers", "data create clerk --title Clerk", "data init"))
     expect outcome.exit_code == 3 and outcome.stdout == ""
+  })
+}
+
+test "a journal with no tally gets a warning, until init or a change starts one" with scenarios {
+  warning =
+    "eligibles: warning: journal.count is missing, so check that the latest changes are there\n"
+
+  with_two_certificates(() => {
+    stdout = run("certificates")
+    scenarios.remove_file("data/journal.count")
+    expect run_command("data certificates") == CommandResult { stdout, stderr: warning }
+
+    outcome = run_command(each("data init", "data create typist --title Typist"))
+    expect outcome.exit_code == 0 and outcome.stderr == warning
+    expect run("certificates") == stdout
+  })
+}
+
+test "a log that's gone is reported for as long as its tally is there" with scenarios {
+  with_two_certificates(() => {
+    for name in ["data/journal.0", "data/journal.1"] { scenarios.remove_file(name) }
+    expect run_command("data init").exit_code == 3
+    expect run_command("data registers") == CommandResult {
+      exit_code: 3,
+      stderr: "eligibles: the journal can't be read: it had 8 entries, and only 0 are left. Restore a backup, or see README.md\n",
+    }
   })
 }

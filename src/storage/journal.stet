@@ -1,5 +1,5 @@
-// The journal holds every change that the office has made, and is all that's saved. It's never
-// checkpointed, since an appeal may need any entry.
+// The journal holds every change that the office has made. It's never checkpointed, since an appeal
+// may need any entry.
 pub module
 
 import bytes { Bytes }
@@ -8,6 +8,7 @@ import io
 import rules/changes { Change, Refusal }
 import rules/office { Office, same_changes_give_the_same_office, session }
 import server/wal
+import ./tally
 
 const log_name = "journal"
 
@@ -26,15 +27,22 @@ pub fn init(folder: Path) {
   io.make_private_folders(folder)
   _lock = io.lock("{folder}/")
 
+  // The tally comes first, so that a crash doesn't leave a log without one.
+  if not io.exists("{folder}/{log_name}.0") and not io.exists("{folder}/{log_name}.1") {
+    tally.start(folder)
+  }
+
   // This opens a journal that's already there too, since an interrupted run may not have synced it.
   session((edit office) => {
-    _ = wal.open_blocking(
-      folder,
-      log_name,
-      record => replay(edit office, record) is not none,
-    ) catch e {
+    var entry_count = 0
+    log = wal.open_blocking(folder, log_name, record => {
+      entry_count += 1
+      replay(edit office, record) is not none
+    }) catch e {
       fail JournalError.not_saved(e)
     }
+
+    update_tally(folder, log, entry_count)
   })
 }
 
@@ -57,6 +65,7 @@ pub fn read<R: Owned, E>(folder: Path, look: fn(Office, [Entry]) -> R fails E) -
       fail JournalError.unreadable(e)
     }
 
+    _ = tally.check(folder, entries.size) catch e { fail JournalError.unreadable(e) }
     look(office, entries)
   })
 }
@@ -75,22 +84,44 @@ pub fn commit<E>(folder: Path, propose: fn(Office) -> Change fails E) -> Change 
 
   claim never uses wal.BlockingLog.append except [append]
 
+  // Nor is one confirmed until the tally has been saved after it.
+  claim if succeeds {
+    after append(_, _) returned _ { tally.save returned _ }
+  }
+
   if not exists(folder) { fail JournalError.missing }
   _lock = io.lock("{folder}/")
 
   session((edit office) => {
+    var entry_count = 0
     var log = wal.open_blocking(folder, log_name, record => {
       claim if result { took_in(record, old office.changes, office.changes) }
 
+      entry_count += 1
       replay(edit office, record) is not none
     }) catch e {
       fail JournalError.unreadable(e)
     }
 
+    update_tally(folder, log, entry_count)
     change = propose(office)
     apply_and_save(edit office, edit log, change)
+    tally.save(folder, entry_count + 1) catch e { fail JournalError.maybe_saved(e.error()) }
     change
   })
+}
+
+// Checks a log that was just opened, and counts any entry that an interrupted command left in it.
+fn update_tally(folder: Path, log: wal.BlockingLog, entry_count: Int) {
+  is_up_to_date = tally.check(folder, entry_count) catch e { fail JournalError.unreadable(e) }
+  if is_up_to_date { return }
+
+  // Until the log has been mended, a power failure could still take that entry.
+  if not log.is_ok() {
+    fail JournalError.not_saved(error.other("the disk has no room to mend the journal"))
+  }
+
+  tally.save(folder, entry_count)
 }
 
 // Applying before saving is safe, because the office is thrown away if the save fails.

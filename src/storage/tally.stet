@@ -1,0 +1,42 @@
+// The number of entries that are known to be on disk, which is kept in a file beside the log. The
+// log alone can't tell a lost end from a write that a crash cut short.
+//
+// It's saved after the entries that it counts. So a crash may leave it behind, but never ahead.
+import error
+import io
+
+const file_name = "journal.count"
+
+// Fails if the journal has fewer entries than it once had. Returns whether the tally is up to date.
+pub fn check(folder: Path, entry_count: Int) -> Bool fails error.Error {
+  saved = io.read("{folder}/{file_name}") catch e {
+    if e.reason is not :missing { fail error.other("{e}") }
+
+    // A journal from an earlier version has no tally, so this can't be refused.
+    Log.line(
+      "eligibles: warning: {file_name} is missing, so check that the latest changes are there"
+    )
+    return false
+  }
+
+  // Without the line's end, a number that was cut short would pass for a smaller one.
+  tally = saved.strip_suffix("\n")?.parse_digits(10)
+    else fail error.other("{file_name} is damaged. Restore a backup, or see README.md")
+
+  if entry_count < tally {
+    fail error.other(
+      "it had {tally} entries, and only {entry_count} are left. Restore a backup, or see README.md"
+    )
+  }
+
+  entry_count == tally
+}
+
+pub fn save(folder: Path, entry_count: Int) {
+  io.save_private("{folder}/{file_name}", "{entry_count}\n")
+}
+
+// Starts a tally at zero. One that's already there is kept, since it shows that a log was lost.
+pub fn start(folder: Path) {
+  if not io.exists("{folder}/{file_name}") { save(folder, 0) }
+}
