@@ -145,3 +145,13 @@ test "a log that's gone is reported for as long as its tally is there" with scen
     }
   })
 }
+
+test "what staff see when they check after a fault survives a power loss" with scenarios {
+  with_two_certificates(() => {
+    simulate(() => { _ = run_command("data select c1 ann") })
+    seen = run_command("data history c1")
+    expect seen.exit_code == 0
+    scenarios.power_loss()
+    expect run_command("data history c1") == seen
+  })
+}
