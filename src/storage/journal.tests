@@ -1,10 +1,10 @@
-import system { FakeDisk }
+import system { FakeDisk, FakeLog }
 import time
 import rules/certificate { Certificate, Objections, Outcome, Ruling }
 import rules/fields { CandidateId, CertificateId, RegisterId }
 import rules/ranking { Eligible }
 
-with Fs, Disk, FileInfo, FileControl = FakeDisk.new()
+with Fs, Disk, FileInfo, FileControl = FakeDisk.new(), Log = FakeLog.new()
 
 const clerk = RegisterId("clerk")
 const create_clerk = Change.create(clerk, "Clerk")
@@ -194,5 +194,55 @@ test "a log that's put back as it once stood is reported" {
   for version in versions {
     for name in ["data/journal.0", "data/journal.1"] { Fs.files[name] = version[name] }
     expect_whole_or_reported()
+  }
+}
+
+// Leaves the disk as it is after a save that's killed at change `at`, or whose changes fail from
+// there on.
+fn disk_after_a_fault(at: Int, failure_count: Int) -> FakeDisk {
+  init("data")
+  _ = commit("data", _ => numbered(0))
+  if failure_count == 0 {
+    Disk.snapshot_at = at
+  } else {
+    Fs.failing_changes = [at] + List.filled(failure_count - 1, 0)
+  }
+
+  _ = commit("data", _ => create_clerk) catch JournalError(_) { create_clerk }
+  Fs.failing_changes = []
+  Disk.at_snapshot()
+}
+
+fn was_warned() -> Bool { Log.lines.any(line => line.contains("warning")) }
+
+test "whatever a fault left, a report warns or else a power loss doesn't change it" {
+  with Fs, Disk, FileInfo, FileControl = disk_after_a_fault(each(0..16), each(0, 1, 2, 3, 99)) {
+    seen = saved_changes()
+    is_doubtful = was_warned()
+    Disk.restart(each(0..4))
+    expect is_doubtful or saved_changes() == seen
+  }
+}
+
+test "whatever a fault left, a power loss doesn't change what init or a refusal relied on" {
+  with Fs, Disk, FileInfo, FileControl = disk_after_a_fault(each(0..16), each(0, 1, 2, 3, 99)) {
+    is_full = each(false, true)
+    if is_full { Fs.free_bytes = 0 }
+    if each(false, true) {
+      init("data") catch _ {
+        expect is_full
+        return
+      }
+    } else {
+      _ = commit("data", _ => numbered(0)) catch e {
+        expect e is Refusal(_) or is_full
+        if e is not Refusal(_) { return }
+      }
+    }
+
+    seen = saved_changes()
+    expect not was_warned()
+    Disk.restart(each(0..4))
+    expect saved_changes() == seen
   }
 }
