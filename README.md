@@ -39,7 +39,7 @@ Build it with `stet build -o tmp/eligibles`, and put that on your PATH. The firs
 | 141 | The output's reader stopped early, as `head` does | Yes |
 | 101, 102 | A bug in the program, or no memory left. `--help` also gives 101 if it can't print | Perhaps |
 
-After a "perhaps" or a crash, check whether the change is there. `history` prints a certificate's names again. Staff choose each certificate's id, so repeating an `issue` can't make a second one.
+After a "perhaps" or a crash, check whether the change is there. If the report warns that the last change was interrupted, run `init`, which makes sure that it lasts. `history` prints a certificate's names again. Staff choose each certificate's id, so repeating an `issue` can't make a second one.
 
 Commands may run at the same time, and take turns. The journal's files belong to the account that ran `init`, and no other may read them. To back up, copy the whole folder while no command is running.
 
@@ -71,6 +71,7 @@ Ids, names, reasons and scores are checked at run time, as they're read from the
 ## What's only tested
 - That a command line is read correctly, and that each report and message is right, including what a history shows. Generated sessions on two registers are compared with a plain model.
 - That the log hands back what was saved, and that a change is saved wholly or not at all through kills, power losses and disk failures.
+- That a power loss doesn't undo what a report showed, unless the report gave a warning.
 - That damage and lost entries are reported, and that an entry which the rules refuse stops every command.
 - That commands can run at once, that the journal is private, and which code lost output gives.
 

@@ -146,12 +146,29 @@ test "a log that's gone is reported for as long as its tally is there" with scen
   })
 }
 
-test "what staff see when they check after a fault survives a power loss" with scenarios {
+test "what staff see after a fault survives a power loss, once they've heeded any warning"
+    with scenarios {
   with_two_certificates(() => {
     simulate(() => { _ = run_command("data select c1 ann") })
     seen = run_command("data history c1")
     expect seen.exit_code == 0
+    if seen.stderr != "" {
+      expect seen.stderr
+        == "eligibles: warning: the last change was interrupted. Run `init` to be sure that it lasts\n"
+      expect run_command("data init").exit_code == 0
+    }
+
     scenarios.power_loss()
-    expect run_command("data history c1") == seen
+    expect run_command("data history c1").stdout == seen.stdout
+  })
+}
+
+test "a disk that can't sync can still be read, with a warning" with scenarios {
+  with_two_certificates(() => {
+    printed = run("history c2")
+    scenarios.set_disk_fault(:error_after(0))
+    outcome = run_command("data history c2")
+    expect outcome.exit_code == 0 and outcome.stdout == printed
+    expect outcome.stderr.starts_with("eligibles: warning: the journal couldn't be synced")
   })
 }

@@ -54,6 +54,12 @@ pub fn read<R: Owned, E>(folder: Path, look: fn(Office, [Entry]) -> R fails E) -
   if not exists(folder) { fail JournalError.missing }
   _lock = io.lock("{folder}/", shared: true)
 
+  // A save that failed may have taken its entry back without a sync, and then a power failure could
+  // restore it. A disk that can't sync can still be read, as a backup may have to be.
+  io.sync_all(["{folder}/{log_name}.0", "{folder}/{log_name}.1"]) catch e {
+    Log.line("eligibles: warning: the journal couldn't be synced, so it may yet change: {e}")
+  }
+
   session((edit office) => {
     var entries = List<Entry>()
     wal.read(folder, log_name, record => {
@@ -65,7 +71,15 @@ pub fn read<R: Owned, E>(folder: Path, look: fn(Office, [Entry]) -> R fails E) -
       fail JournalError.unreadable(e)
     }
 
-    _ = tally.check(folder, entries.size) catch e { fail JournalError.unreadable(e) }
+    standing = tally.check(folder, entries.size) catch e { fail JournalError.unreadable(e) }
+
+    // If that entry's own sync failed, a later one doesn't save it. Only a writer can mend that.
+    if standing is :behind {
+      Log.line(
+        "eligibles: warning: the last change was interrupted. Run `init` to be sure that it lasts"
+      )
+    }
+
     look(office, entries)
   })
 }
@@ -113,8 +127,8 @@ pub fn commit<E>(folder: Path, propose: fn(Office) -> Change fails E) -> Change 
 
 // Checks a log that was just opened, and counts any entry that an interrupted command left in it.
 fn update_tally(folder: Path, log: wal.BlockingLog, entry_count: Int) {
-  is_up_to_date = tally.check(folder, entry_count) catch e { fail JournalError.unreadable(e) }
-  if is_up_to_date { return }
+  standing = tally.check(folder, entry_count) catch e { fail JournalError.unreadable(e) }
+  if standing is :up_to_date { return }
 
   // Until the log has been mended, a power failure could still take that entry.
   if not log.is_ok() {

@@ -197,15 +197,18 @@ test "a log that's put back as it once stood is reported" {
   }
 }
 
-// Leaves the disk as it is after a save that's killed at change `at`, or whose changes fail from
-// there on.
-fn disk_after_a_fault(at: Int, failure_count: Int) -> FakeDisk {
+// Returns the disk as it is after a save that's killed at one of its changes, or has some of them
+// fail. A sync that fails may or may not have saved its data.
+fn disk_after_a_fault() -> FakeDisk {
   init("data")
   _ = commit("data", _ => numbered(0))
-  if failure_count == 0 {
+  at = each(0..16)
+  if each(true, false) {
     Disk.snapshot_at = at
   } else {
-    Fs.failing_changes = [at] + List.filled(failure_count - 1, 0)
+    gaps: List<Int> = each([], [0], [1], [0, 0], [1, 0], List.filled(99, 0))
+    Fs.failing_changes = [at] + gaps
+    Fs.false_sync_failures = each(0, 1, 99)
   }
 
   _ = commit("data", _ => create_clerk) catch JournalError(_) { create_clerk }
@@ -216,7 +219,7 @@ fn disk_after_a_fault(at: Int, failure_count: Int) -> FakeDisk {
 fn was_warned() -> Bool { Log.lines.any(line => line.contains("warning")) }
 
 test "whatever a fault left, a report warns or else a power loss doesn't change it" {
-  with Fs, Disk, FileInfo, FileControl = disk_after_a_fault(each(0..16), each(0, 1, 2, 3, 99)) {
+  with Fs, Disk, FileInfo, FileControl = disk_after_a_fault() {
     seen = saved_changes()
     is_doubtful = was_warned()
     Disk.restart(each(0..4))
@@ -225,7 +228,7 @@ test "whatever a fault left, a report warns or else a power loss doesn't change 
 }
 
 test "whatever a fault left, a power loss doesn't change what init or a refusal relied on" {
-  with Fs, Disk, FileInfo, FileControl = disk_after_a_fault(each(0..16), each(0, 1, 2, 3, 99)) {
+  with Fs, Disk, FileInfo, FileControl = disk_after_a_fault() {
     is_full = each(false, true)
     if is_full { Fs.free_bytes = 0 }
     if each(false, true) {

@@ -7,8 +7,10 @@ import io
 
 const file_name = "journal.count"
 
-// Fails if the journal has fewer entries than it once had. Returns whether the tally is up to date.
-pub fn check(folder: Path, entry_count: Int) -> Bool fails error.Error {
+pub type Standing = up_to_date | behind | missing
+
+// Fails if the journal has fewer entries than it once had.
+pub fn check(folder: Path, entry_count: Int) -> Standing fails error.Error {
   saved = io.read("{folder}/{file_name}") catch e {
     if e.reason is not :missing { fail error.other("{e}") }
 
@@ -16,7 +18,7 @@ pub fn check(folder: Path, entry_count: Int) -> Bool fails error.Error {
     Log.line(
       "eligibles: warning: {file_name} is missing, so check that the latest changes are there"
     )
-    return false
+    return :missing
   }
 
   // Without the line's end, a number that was cut short would pass for a smaller one.
@@ -29,7 +31,7 @@ pub fn check(folder: Path, entry_count: Int) -> Bool fails error.Error {
     )
   }
 
-  entry_count == tally
+  if entry_count == tally { :up_to_date } else { :behind }
 }
 
 pub fn save(folder: Path, entry_count: Int) {
