@@ -1,0 +1,72 @@
+// Every command replays every change, so no change may cost more because the office is large. Each
+// run takes about a second, and would pass the time limit if its work grew with `size` squared.
+import time
+import rules/certificate { Certificate, Ruling }
+import rules/changes { Change }
+import rules/fields { CandidateId, CertificateId, Points, RegisterId, Score }
+import rules/office { session }
+import rules/ranking { Eligible }
+import storage/journal { Entry }
+import ./history
+
+const size = 100_000
+const clerk = RegisterId("clerk")
+
+// Everyone is on an open certificate, either all on one or two on each.
+type Certified = together | in_pairs
+type Work = add | restore | object | select | cancel
+
+// Every other person is a veteran, and the scores fall.
+fn person(n: Size) -> Eligible {
+  Eligible {
+    id: CandidateId("e{n}"),
+    name: "Pat Doe",
+    score: Score.of(Points(2 * size - n)) else panic("it isn't negative"),
+    applied: time.Date.of(2026, 11, 15) else panic("that's a date"),
+    preference: if n % 2 == 0 { :tp } else { none },
+  }
+}
+
+fn changes_for(work: Work, certificate: Certificate) -> List<Change> {
+  id = certificate.id
+  names = certificate.names
+  ruling = Ruling { is_approved: true, official: "Hale", reason: "Confirmed" }
+  match work {
+    :add =>
+      names.map(name => Change.add(clerk, Eligible { ..name, id: CandidateId("new-{name.id}") }))
+    :restore => names.map(name => Change.strike(clerk, name.id, "In error"))
+      + names.map(name => Change.add(clerk, name))
+    :object => {
+      veterans = names.filter(name => name.has_preference())
+      veterans.map(name => Change.object(id, name.id, "No license"))
+        + veterans.map(name => Change.rule(id, name.id, ruling))
+    }
+    :select => [:close(id, :selected(names.first_items(names.size / 2).map(name => name.id)))]
+    :cancel => [:close(id, :cancelled("Duplicate"))]
+  }
+}
+
+test "a large office replays any kind of change, and prints a history, in time" {
+  certified = each(Certified.all)
+  work = each(Work.all)
+  people = List.filled_by(size, n => person(n))
+  width = if certified is :together { size } else { 2 }
+  certificates = List.filled_by(size / width, n => Certificate {
+    id: CertificateId("c{n}"),
+    register: clerk,
+    manager: "Gray",
+    names: copy people[n * width..(n + 1) * width],
+  })
+
+  changes = [Change.create(clerk, "Clerk")]
+    + people.map(name => Change.add(clerk, name))
+    + certificates.map(certificate => Change.issue(certificate))
+    + certificates.flat_map(certificate => changes_for(work, certificate))
+
+  session((edit office) => {
+    for change in changes { office.apply(change) }
+    entries = changes.map(change => Entry { at: Clock.now(), change })
+    event_count = history.report(office, entries, certificates[0].id).count(" UTC  ")
+    expect event_count == 1 + if work is :add { 0 } else { changes_for(work, certificates[0]).size }
+  })
+}
