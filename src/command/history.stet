@@ -19,8 +19,9 @@ pub fn report(office: Office, entries: [Entry], id: CertificateId) -> Text {
   issued = entries.find_where(entry => entry.change is :issue(each) and each.id == id)
     else panic("the office was built from these entries")
 
+  named = Set.of(certificate.names.map(name => (certificate.register, name.id)))
   for entry in entries[issued..] {
-    event = describe(office, certificate, entry.change) else continue
+    event = describe(office, certificate, named, entry.change) else continue
     text.add("{zone.format("%Y-%m-%d %H:%M:%S", entry.at)} UTC  {event}\n")
     if entry.change is :close(closed, _) and closed == id { break }
   }
@@ -29,7 +30,12 @@ pub fn report(office: Office, entries: [Entry], id: CertificateId) -> Text {
 }
 
 // Returns none if the change has no bearing on this certificate.
-fn describe(office: Office, certificate: Certificate, change: Change) -> Text? {
+fn describe(
+  office: Office,
+  certificate: Certificate,
+  named: Set<(RegisterId, CandidateId)>,
+  change: Change,
+) -> Text? {
   match change {
     :issue(issued) if issued.id == certificate.id => "Issued to {issued.manager}"
     :object(id, candidate, reason) if id == certificate.id =>
@@ -39,13 +45,13 @@ fn describe(office: Office, certificate: Certificate, change: Change) -> Text? {
     :close(id, outcome) if id == certificate.id => "Closed: {reports.outcome_text(outcome)}"
 
     // These explain why someone on the certificate could or couldn't be selected.
-    :strike(register, candidate, reason) if concerns(certificate, register, candidate) =>
+    :strike(register, candidate, reason) if named.has((register, candidate)) =>
       "Struck {candidate} from the register: {reason}"
-    :add(register, eligible) if concerns(certificate, register, eligible.id) =>
+    :add(register, eligible) if named.has((register, eligible.id)) =>
       "Restored {eligible.id} to the register"
     :close(other, :selected(chosen)) => {
       register = office.closed[other].certificate.register
-      gone = chosen.filter(candidate => concerns(certificate, register, candidate))
+      gone = chosen.filter(candidate => named.has((register, candidate)))
       if gone.is_empty() { none } else { "Certificate {other} selected {reports.id_list(gone)}" }
     }
     :create(_, _)
@@ -56,8 +62,4 @@ fn describe(office: Office, certificate: Certificate, change: Change) -> Text? {
       | :rule(_, _, _)
       | :close(_, _) => none
   }
-}
-
-fn concerns(certificate: Certificate, register: RegisterId, candidate: CandidateId) -> Bool {
-  register == certificate.register and certificate.names.any(name => name.id == candidate)
 }

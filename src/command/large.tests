@@ -1,5 +1,5 @@
 // Every command replays every change, so no change may cost more because the office is large. Each
-// run takes about a second, and would pass the time limit if its work grew with `size` squared.
+// run takes about a second, and would exceed the time limit if its work grew with `size` squared.
 import time
 import rules/certificate { Certificate, Ruling }
 import rules/changes { Change }

@@ -26,7 +26,10 @@ pub type ObjectionStatus = pending | approved | denied
 pub unique type OpenCertificate {
   pub readonly certificate: Certificate,
   pub readonly objections: Objections,
+  pub readonly names_by_id: Map<CandidateId, Eligible>,
 } must finish
+  claim every name in @certificate.names { @names_by_id.has(name.id) }
+  claim every id, name in @names_by_id { name.id == id and @certificate.names.has(name) }
 
 pub type ClosedCertificate {
   pub readonly certificate: Certificate,
@@ -63,17 +66,18 @@ pub spec fn is_fair(names: [Eligible], objections: Objections, chosen: [Candidat
   }
 }
 
-pub fn Certificate.find(self, id: CandidateId) -> read Eligible fails Refusal {
-  @names.first_where(name => name.id == id) else fail Refusal.not_on_certificate(id)
+pub fn OpenCertificate.find(self, id: CandidateId) -> read Eligible fails Refusal {
+  @names_by_id.get(id) else fail Refusal.not_on_certificate(id)
 }
 
 internal fn OpenCertificate.new(certificate: Certificate) -> OpenCertificate {
-  OpenCertificate { certificate, objections: Map() }
+  names_by_id = Map.of(certificate.names, name => (name.id, name))
+  OpenCertificate { certificate, objections: Map(), names_by_id }
 }
 
 // A manager may object again after a denial, as when there's new evidence.
 internal fn OpenCertificate.object(edit self, candidate: CandidateId) {
-  if not @certificate.find(candidate).has_preference() { fail Refusal.has_no_preference(candidate) }
+  if not @find(candidate).has_preference() { fail Refusal.has_no_preference(candidate) }
   match @objections.get(candidate) {
     some(:pending) => fail Refusal.objection_is_pending(candidate)
     some(:approved) => fail Refusal.objection_is_approved(candidate)
@@ -91,12 +95,17 @@ internal fn OpenCertificate.rule(edit self, candidate: CandidateId, ruling: Ruli
 pub fn OpenCertificate.passed_over(self, chosen: [CandidateId]) -> List<Eligible> {
   claim result.is_empty() == is_fair(@certificate.names, @objections, chosen)
 
-  nonveterans = @certificate.names.filter(name => not name.has_preference() and chosen.has(name.id))
+  chosen_ids = Set.of(chosen)
+  nonveterans =
+    @certificate.names.filter(name => not name.has_preference() and chosen_ids.has(name.id))
+
+  // Whoever stands above any of them stands above one with the lowest score.
+  lowest = nonveterans.min_by(name => name.score) else return []
   @certificate.names.filter(name => {
     name.has_preference()
-      and not chosen.has(name.id)
+      and not chosen_ids.has(name.id)
       and @objections.get(name.id) != :approved
-      and nonveterans.any(other => name.outranks(other))
+      and name.outranks(lowest)
   })
 }
 
@@ -105,7 +114,7 @@ internal fn OpenCertificate.close(take self, outcome: Outcome) -> ClosedCertific
     is_fair(@certificate.names, @objections, chosen)
   }
 
-  OpenCertificate { certificate, objections } = take self
+  OpenCertificate { certificate, objections, .. } = take self
   ClosedCertificate { certificate, objections, outcome }
 }
 

@@ -4,6 +4,7 @@ pub module
 
 part requirements
 
+import ./appearances { Appearances }
 import ./certificate {
   Certificate, ClosedCertificate, ObjectionStatus, OpenCertificate, Outcome, Ruling, is_fair,
 }
@@ -17,6 +18,7 @@ pub type Office {
   pub readonly registers: Map<RegisterId, Register>,
   pub readonly open: Map<CertificateId, OpenCertificate>,
   pub readonly closed: Map<CertificateId, ClosedCertificate>,
+  appearances: Appearances = Appearances.new(),
   pub readonly changes: ProofOnly<List<Change>> = proof_only([]),
 }
   // All that the office knows follows from the changes that it has accepted.
@@ -33,6 +35,12 @@ pub type Office {
 
   claim every id, _ in @open { not @closed.has(id) }
   claim every _, outstanding in @open { @registers.has(outstanding.certificate.register) }
+
+  claim every id, outstanding in @open {
+    every name in outstanding.certificate.names {
+      @appearances.of(outstanding.certificate.register, name.id).has(id)
+    }
+  }
 
   // An open certificate never shows details that the register contradicts.
   claim every _, outstanding in @open {
@@ -185,17 +193,28 @@ fn Office.create(edit self, id: RegisterId, title: Line) {
 fn Office.add(edit self, id: RegisterId, eligible: Eligible) {
   if @register(id).eligibles.has(eligible.id) { fail Refusal.already_on_register(eligible.id) }
 
-  // Otherwise a manager would choose by a score or a preference that is known to be wrong.
-  for _, outstanding in @open {
-    certificate = outstanding.certificate
-    if certificate.register == id
-        and certificate.names.any(name => name.id == eligible.id and name != eligible) {
-      fail Refusal.certified_differently(eligible.id, certificate.id)
+  @check_details(id, eligible)
+  @registers[id].add(eligible)
+  @changes = proof_only(@changes + [Change.add(id, eligible)])
+}
+
+// The details have to be those on any open certificate. Otherwise a manager would choose by a score
+// or a preference that is known to be wrong.
+fn Office.check_details(self, register: RegisterId, eligible: Eligible) {
+  claim succeeds == every _, outstanding in @open {
+    every name in outstanding.certificate.names {
+      outstanding.certificate.register != register or name.id != eligible.id or name == eligible
     }
   }
 
-  @registers[id].add(eligible)
-  @changes = proof_only(@changes + [Change.add(id, eligible)])
+  for id in @appearances.of(register, eligible.id) {
+    outstanding = @open.get(id) else continue
+    if outstanding.certificate.register == register
+        and outstanding.names_by_id.get(eligible.id) is some(name)
+        and name != eligible {
+      fail Refusal.certified_differently(eligible.id, id)
+    }
+  }
 }
 
 fn Office.strike(edit self, id: RegisterId, candidate: CandidateId, reason: Line) {
@@ -213,6 +232,7 @@ fn Office.issue(edit self, certificate: Certificate) {
     if not register.lists(name) { fail Refusal.not_on_register(name.id) }
   }
 
+  @appearances.add(certificate)
   none = @open.put(id, OpenCertificate.new(certificate)) else panic("the id was free")
   @changes = proof_only(@changes + [Change.issue(certificate)])
 }
@@ -272,14 +292,23 @@ fn Office.check_selection(self, id: CertificateId, chosen: [CandidateId]) {
   proved require @open.has(id)
   claim succeeds == @allows_selection(@open[id], chosen)
 
-  certificate = @open[id].certificate
-  register = @register(certificate.register)
+  outstanding = @open[id]
+  register = @register(outstanding.certificate.register)
+  var seen = Set<CandidateId>()
   for index, candidate in chosen {
-    if not register.lists(certificate.find(candidate)) { fail Refusal.not_on_register(candidate) }
-    if chosen[..index].has(candidate) { fail Refusal.selected_twice(candidate) }
+    invariant every other: CandidateId { seen.has(other) == chosen[..index].has(other) }
+    invariant every at, earlier in chosen[..index] {
+      outstanding.names_by_id.has(earlier)
+        and register.eligibles.has(earlier)
+        and not chosen[..at].has(earlier)
+    }
+
+    if not register.lists(outstanding.find(candidate)) { fail Refusal.not_on_register(candidate) }
+    if seen.has(candidate) { fail Refusal.selected_twice(candidate) }
+    seen.add(candidate)
   }
 
-  veterans = @open[id].passed_over(chosen)
+  veterans = outstanding.passed_over(chosen)
   if not veterans.is_empty() {
     fail Refusal.passes_over(veterans.map(veteran => veteran.id))
   }
