@@ -239,3 +239,12 @@ test "an open certificate has a history too" with scenarios {
     expect printed.contains("Status: open\n") and printed.ends_with("UTC  Issued to Gray\n")
   })
 }
+
+test "a ruling can't be made by nobody, for no reason" with scenarios {
+  with_clerks(() => {
+    _ = run("issue clerk c1 --to Gray")
+    _ = run("object c1 bob --reason 'No license'")
+    expect run_command("data approve c1 bob --by '\u{200b}' --reason '\u{feff}'").exit_code == 2
+    expect_refusal("select c1 cal", bob_is_passed_over)
+  })
+}
