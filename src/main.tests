@@ -248,3 +248,35 @@ test "a ruling can't be made by nobody, for no reason" with scenarios {
     expect_refusal("select c1 cal", bob_is_passed_over)
   })
 }
+
+test "no option takes text that prints as nothing" with scenarios {
+  // These are joiners, a soft hyphen, a Hangul filler, a variation selector and a tag.
+  blank = each(
+    " ",
+    "\u{200b}",
+    "\u{feff} \u{2060}",
+    "\u{200d}",
+    "\u{ad}",
+    "\u{3164}",
+    "\u{fe0f}",
+    "\u{e0041}",
+  )
+  with_clerks(() => {
+    for command in [
+      "create typist --title",
+      "add clerk eve --score 90 --applied 2026-11-05 --name",
+      "issue clerk c1 --to",
+      "object c1 bob --reason",
+      "deny c1 bob --by Hale --reason",
+      "object c1 bob --reason",
+      "approve c1 bob --reason Confirmed --by",
+      "strike clerk ann --reason",
+      "cancel c1 --reason",
+    ] {
+      expect run_command("data {command} '{blank}'").exit_code == 2
+
+      // Some names are spelled with such characters.
+      _ = run("{command} 'A{blank}b'")
+    }
+  })
+}
