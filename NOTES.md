@@ -19,7 +19,7 @@
 ## Other rules
 - Ids are ASCII letters, digits and `- _ . /`. They're compared as text, so case matters and `c10` comes before `c2`.
 - A candidate's id belongs to one register, so being selected from one doesn't affect another. A certificate's id is never used twice in a journal.
-- A score is zero or more, with at most two decimal places. A name or a reason is one line that isn't blank.
+- A score is zero or more, with at most two decimal places. A name or a reason is one line that isn't blank, and invisible characters count as blank.
 - A certificate has fewer names than were asked for if the register does, and an empty register can't be certified.
 - A candidate may be on several open certificates, and can't be selected from the others after leaving the register.
 - All of a certificate's selections are recorded at once. A preference eligible who is among them isn't passed over. Choosing one preference eligible over another needs no objection.

@@ -3,6 +3,7 @@ pub module
 
 import cli
 import time
+import unicode
 import rules/certificate { Selections }
 import rules/fields { CandidateId, CertificateId, Line, RegisterId, Score }
 import rules/ranking { Preference }
@@ -30,27 +31,34 @@ pub type Command =
   | certificates(Which)  // print the certificates, oldest first
   | history(certificate: CertificateId)  // print all that happened to a certificate
 
+// This is stricter than a Line, which has to go on accepting what's already in a journal.
+pub type Words = Line where is_visible(it), "has to be one line of text that isn't blank"
+
+fn is_visible(text: Str) -> Bool {
+  text.chars.any(c => not c.is_space() and not unicode.is_default_ignorable(c))
+}
+
 pub data Create {
-  title: Line,  // the examination or the position
+  title: Words,  // the examination or the position
 }
 
 pub data Add {
-  name: Line,
+  name: Words,
   score: Score,             // the final score, including any preference points
   applied: time.Date,       // the date of application, as in 2026-11-30, which breaks ties
   preference: Preference?,  // the category of veterans' preference
 }
 
 pub data Issue {
-  manager: Line,         // the hiring manager
+  manager: Words,        // the hiring manager
   names: NameCount = 3,  // how many names to certify
 }
 
 pub type NameCount = Size where it >= 1, "has to be at least 1"
 
 pub data Rule {
-  official: Line,  // who made the ruling
-  reason: Line,    // for the record
+  official: Words,  // who made the ruling
+  reason: Words,    // for the record
 }
 
 pub data Which {
@@ -58,7 +66,7 @@ pub data Which {
 }
 
 pub data Why {
-  reason: Line,  // for the record
+  reason: Words,  // for the record
 }
 
 pub Options is cli.Cli { folder as "DIR", command as "COMMAND" }

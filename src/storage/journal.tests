@@ -27,6 +27,13 @@ test "a change that was saved is replayed after a power loss" {
   expect read("data", (office, _) => office.registers.keys()) == [clerk]
 }
 
+test "invisible text, which an earlier version accepted, is still replayed" {
+  change = Change.create(clerk, "\u{200b}")
+  init("data")
+  write_unchecked(bytes.encode(Entry { at: Clock.now(), change }))
+  expect saved_changes() == [change]
+}
+
 test "a refused change isn't saved" {
   init("data")
   _ = commit("data", _ => create_clerk)
