@@ -57,11 +57,12 @@ Each command replays the whole journal. With 200,000 eligibles and 10,000 certif
 - Whoever is selected was on the certificate and still on its register, and leaves that register.
 - Every change that the rules allow is accepted, including every fair selection, and no other is. src/rules/requirements.stet spells those rules out.
 - A change leaves the other eligibles, registers and certificates alone. A refused one alters nothing and isn't written.
-- A command saves at most one change, which is the one that it was asked for, and a report saves none. A change is only confirmed after the log has accepted it. After exit code 1 the log wasn't given the change, and after 3 it either wasn't given it or said that it wasn't saved.
+- A command saves at most one change, which is the one that it was asked for, and a report saves none. A change is only confirmed after the log has accepted it. After exit code 1 the log wasn't given the change, and after 3 it either wasn't given it or said that it wasn't saved. Code 4 only comes once the log has been given it.
+- Commands only open the log and add to it. None checkpoints it, which would erase its entries.
 - Replay accepts every entry that a session saved, and gives the same register order and certificate states, provided that the log hands back the records that it was given, in order.
 
 ## Where the proofs stop
-- **At the log.** They take server/wal's word for what was saved. They say nothing of crashes, damage, or other commands that run at the same time.
+- **At the log.** They take server/wal's word for what was saved. They say nothing of crashes, damage, or other commands that run at the same time. Nor do they show that a sound journal can always be used, so a wrong exit code 3 is left to the tests.
 - **At this version.** Replay checks that a certificate's names were on the register, but not that they were its top. So that rule doesn't cover a journal that some other program wrote.
 - **At the command line and the output.** They begin with a command that has been parsed, and don't cover what's printed.
 - **At a panic.** They don't rule one out, or running out of memory.
@@ -73,6 +74,7 @@ Ids, names, reasons and scores are checked at run time, as they're read from the
 - That the log hands back what was saved, and that a change is saved wholly or not at all through kills, power losses and disk failures.
 - That a power loss doesn't undo what a report showed, unless the report gave a warning.
 - That damage and lost entries are reported, and that an entry which the rules refuse stops every command.
+- That a large office stays fast, whatever its changes.
 - That commands can run at once, that the journal is private, and which code lost output gives.
 
 ## Layout

@@ -1,10 +1,12 @@
 // eligibles DIR COMMAND
 import cli
+import io
 import command/options { Options }
 import command/staff
 import rules/office { Office }
 import server/wal
 import storage/journal
+import storage/tally
 
 // Whichever command saves a certificate, it has the top of its register as that stands just then.
 // `Office.apply` doesn't check this, so that replay never has to rank a register.
@@ -18,6 +20,17 @@ claim before journal.apply_and_save(office, _, change) {
 // There's no other way to write an entry, or to change an office.
 claim never uses wal.BlockingLog.append except [journal.apply_and_save]
 claim never uses Office.apply except [journal.apply_and_save, journal.replay]
+
+// Nothing else changes a file. A checkpoint, above all, would erase entries that an appeal needs.
+claim never uses files except [
+  files.read,
+  io.lock,
+  io.make_private_folders,
+  io.sync_all,
+  tally.save,
+  wal.BlockingLog.append,
+  wal.open_blocking,
+]
 
 fn main() -> u8 {
   given = cli.read<Options>("eligibles", reject_repeats: true) catch e { return cli.report(e) }

@@ -25,6 +25,8 @@ pub fn run(folder: Path, command: Command) -> u8 {
       and every wal.BlockingLog.append failed problem { problem.had_no_effect() }
   }
 
+  claim if result == 4 { wal.BlockingLog.append called }
+
   output = perform(folder, command) catch e {
     return match e {
       Refusal(refusal) => problems.report(:refused, problems.explain(refusal))
