@@ -2,6 +2,7 @@
 
 ## Open questions about the spec
 - **Does a preference eligible still block a nonveteran after leaving the register?** One may be struck, or selected from another certificate, while a certificate that lists them is open. The spec gives one exception, an approved objection, so they still block. Otherwise a strike would be a way around the ruling. Staff can get an objection approved, or cancel the certificate and issue a new one.
+- **Should a history show who was struck before the issue?** It only covers the certificate's own names, from its issue on. So staff can strike a preference eligible, issue a certificate and restore them, and a nonveteran can then be selected with no objection and no sign of it in the history. The strike and its reason are in the journal, but no report prints them. A history could also list anyone who would have made the certificate but for a strike.
 - **Do preference points get added to a score?** The spec names none, so the score that staff enter is the final one, and all categories of preference rank alike.
 - **What is the tie-breaking data?** Here it's the date of application, earliest first, and then the candidate's id.
 - **How long may a certificate stay open?** The spec sets no deadline, and a ruling can take weeks. So a certificate stays open from one run to the next, and is listed as outstanding until staff close it. Nothing closes one automatically.
