@@ -43,7 +43,7 @@ After a "perhaps" or a crash, check whether the change is there. If the report w
 
 Commands may run at the same time, and take turns. The journal's files belong to the account that ran `init`, and no other may read them. To back up, copy the whole folder while no command is running.
 
-Damage stops every command with exit code 3. So does a journal that has lost confirmed entries, as a copy that was cut short may have: the file journal.count says how many there should be. Restore a backup if you can. To go on without the lost entries, remove journal.count, run `init` and make those changes again.
+Damage stops every command with exit code 3. So does a journal that has lost confirmed entries, as a copy that was cut short may have: the file journal.count says how many there should be. Restore a backup if you can. If you can't, and the message is about the count, remove journal.count, run `init` and make any lost changes again.
 
 If journal.count is missing, commands go on with a warning, until `init` or a change starts a new one. That's to be expected of a journal from an earlier version. **After a restore, it means that the copy may be incomplete.**
 
