@@ -1,6 +1,6 @@
 // These tests run the real main on a simulated machine. Each command replays the journal.
 import server/scenarios { CommandResult, run_command }
-import ./sessions { expect_refusal, run, set_up_clerks }
+import ./sessions { events_in, expect_refusal, run, set_up_clerks }
 
 fn with_clerks(scene: fn()) {
   scenarios.run(main, autostart: false, () => {
@@ -215,10 +215,70 @@ test "a history leaves out other registers, and people who aren't on the certifi
       _ = run(command)
     }
 
-    events = run("history c1")
-      .lines()
-      .filter_map(line => line.cut_text(" UTC  ").1.map(event => Text(event)))
-    expect events == ["Issued to Gray", "Certificate c2 selected bob"]
+    expect events_in(run("history c1")) == ["Issued to Gray", "Certificate c2 selected bob"]
+  })
+}
+
+// Runs the commands an hour apart.
+fn run_all(commands: [Str]) {
+  for command in commands {
+    _ = run(command)
+    scenarios.move_clock(1h)
+  }
+}
+
+test "a history shows who was struck to make way, and follows them until the closing"
+    with scenarios {
+  scenarios.run(main, autostart: false, () => {
+    run_all([
+      "init",
+      "create clerk --title 'Clerk II'",
+      "add clerk bob --name 'Bob Bay' --score 90 --applied 2026-11-03 --preference cp",
+      "add clerk cal --name 'Cal Cho' --score 90 --applied 2026-11-02",
+      "strike clerk bob --reason 'Mail returned'",
+      "issue clerk 2027-001 --to 'M. Gray'",
+    ])
+
+    issued = """
+      Certificate 2027-001 from clerk (Clerk II)
+      Status: open
+
+      Rank  Id   Score  Preference  Applied     Name
+         1  cal  90.00  -           2026-11-02  Cal Cho
+
+      2027-03-01 13:00:00 UTC  Before the issue, struck bob (Bob Bay, 90.00, CP, applied 2026-11-03): Mail returned
+      2027-03-01 14:00:00 UTC  Issued to M. Gray
+
+      """
+    expect run("history 2027-001") == issued
+
+    run_all([
+      "add clerk bob --name 'Bob Bay' --score 90 --applied 2026-11-03 --preference cp",
+      "select 2027-001 cal",
+      "strike clerk bob --reason 'After the closing'",
+    ])
+
+    expect run("history 2027-001")
+      == issued.replace("Status: open", "Status: selected cal")
+        + "2027-03-01 15:00:00 UTC  Restored bob to the register\n"
+        + "2027-03-01 16:00:00 UTC  Closed: selected cal\n"
+  })
+}
+
+test "a history shows a strike if the candidate came back without the preference" with scenarios {
+  with_clerks(() => {
+    run_all([
+      "strike clerk ann --reason Moved",
+      "strike clerk bob --reason 'In error'",
+      "add clerk bob --name 'Bob Bay' --score 90 --applied 2026-11-03",
+      "issue clerk c1 --to Gray --names 2",
+    ])
+
+    expect events_in(run("history c1")) == [
+      "Before the issue, struck ann (Ann Ash, 95.00, no preference, applied 2026-11-04): Moved",
+      "Before the issue, struck bob (Bob Bay, 90.00, CP, applied 2026-11-03): In error",
+      "Issued to Gray",
+    ]
   })
 }
 

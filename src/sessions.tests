@@ -13,6 +13,11 @@ pub fn expect_refusal(command: Str, message: Str) {
     == CommandResult { exit_code: 1, stderr: "eligibles: {message}\n" }
 }
 
+// Returns what a printed history says happened, without the times.
+pub fn events_in(history: Str) -> List<Text> {
+  history.lines().filter_map(line => line.cut_text(" UTC  ").1.map(event => Text(event)))
+}
+
 // Makes a register that ranks Ann, Bob (a veteran), Cal and Dee.
 pub fn set_up_clerks() {
   expect run_command("data init").exit_code == 0
