@@ -2,12 +2,13 @@
 // stays in memory while every command replays the journal, so this also tests replay.
 import server/scenarios { run_command }
 import ./main
-import ./sessions { run }
+import ./sessions { events_in, run }
 
 type Exam = clerk | typist
 type Who = a | b | c | d
 type Number = one | two | three | four
-data Details { is_high: Bool, is_veteran: Bool, is_early: Bool }
+type Category = xp | cp
+data Details { is_high: Bool, category: Category?, is_early: Bool, is_renamed: Bool }
 type NameCount = Int where 1 <= it <= 5
 
 type Step =
@@ -21,26 +22,47 @@ type Step =
 
 data Person { exam: Exam, who: Who, details: Details }
 
+fn Details.is_veteran(self) -> Bool { @category is not none }
+
+fn Details.name(self) -> Str {
+  if @is_renamed { "O" } else { "N" }
+}
+
+fn Details.score(self) -> Str {
+  if @is_high { "100.00" } else { "99.00" }
+}
+
+fn Details.applied(self) -> Str {
+  if @is_early { "2026-11-10" } else { "2026-11-20" }
+}
+
+// The lower this is, the higher the person stands.
+fn Person.place(self) -> (Bool, Bool, Bool, Int) {
+  (not @details.is_high, not @details.is_veteran(), not @details.is_early, Int(@who))
+}
+
 data Paper {
   exam: Exam,
   names: List<Person>,
+  followed: List<Who>,
+  events: List<Text>,
   pending: List<Who> = [],
   approved: List<Who> = [],
   closing: Text? = none,
 }
 
-data Model { people: List<Person> = [], papers: Map<Number, Paper> = Map() }
+data Model {
+  people: List<Person> = [],
+  struck: List<Person> = [],  // Each strike stays until that person is put back or selected.
+  papers: Map<Number, Paper> = Map(),
+}
 
 fn Model.has(self, exam: Exam, who: Who) -> Bool {
   @people.any(person => person.exam == exam and person.who == who)
 }
 
 fn Model.ranked(self, exam: Exam) -> List<Person> {
-  @people
-    .filter(person => person.exam == exam)
-    .sorted_by(
-      p => (not p.details.is_high, not p.details.is_veteran, not p.details.is_early, Int(p.who))
-    )
+  @people.filter(person => person.exam == exam).sorted_by(person => person.place())
 }
 
 // Returns whether the step is allowed.
@@ -54,26 +76,45 @@ fn Model.perform(edit self, step: Step) -> Bool {
       }
 
       @people.push(Person { exam, who, details })
+      @struck.retain(was => {
+        (was.exam, was.who, was.details.is_high, was.details.category, was.details.is_early)
+          != (exam, who, details.is_high, details.category, details.is_early)
+      })
+
+      @tell_followers(exam, who, "Restored {who.name} to the register")
     }
     :strike(exam, who) => {
       if not @has(exam, who) { return false }
+      @struck.append(@people.filter(person => person.exam == exam and person.who == who))
       @people.retain(person => person.exam != exam or person.who != who)
+      @tell_followers(exam, who, "Struck {who.name} from the register: r")
     }
     :issue(exam, number, count) => {
       if @papers.has(number) or @ranked(exam).is_empty() { return false }
-      @papers[number] = Paper { exam, names: copy @ranked(exam).first_items(count) }
+      names = copy @ranked(exam).first_items(count)
+      above =
+        @struck.filter(was => was.exam == exam and was.place() < names[names.size - 1].place())
+      @papers[number] = Paper {
+        exam,
+        names,
+        followed: (names + above).map(person => person.who),
+        events: above.map(was => strike_event(was)) + ["Issued to M"],
+      }
     }
     :object(number, who) => {
       if not @is_open(number) { return false }
       edit paper = @papers[number]
-      if not paper.names.any(p => p.who == who and p.details.is_veteran) { return false }
+      if not paper.names.any(p => p.who == who and p.details.is_veteran()) { return false }
       if paper.pending.has(who) or paper.approved.has(who) { return false }
       paper.pending.push(who)
+      paper.events.push("Objection to {who.name} filed: r")
     }
     :rule(number, who, is_approved) => {
       if not @is_open(number) or not @papers[number].pending.has(who) { return false }
       @papers[number].pending.retain(other => other != who)
       if is_approved { @papers[number].approved.push(who) }
+      decision = if is_approved { "approved" } else { "denied" }
+      @papers[number].events.push("Objection to {who.name} {decision} by O: r")
     }
     :select(number, first, second) => {
       var chosen: List<Who> = [first]
@@ -84,15 +125,44 @@ fn Model.perform(edit self, step: Step) -> Bool {
 
       exam = @papers[number].exam
       @people.retain(person => person.exam != exam or not chosen.has(person.who))
-      @papers[number].closing = "selected " + chosen.map(who => who.name).join(", ")
+      @struck.retain(was => was.exam != exam or not chosen.has(was.who))
+      @close(number, "selected " + chosen.map(who => who.name).join(", "))
+      for _, edit paper in @papers {
+        gone = chosen.filter(who => paper.follows(exam, who)).map(who => who.name).join(", ")
+        if gone != "" {
+          paper.events.push("Certificate {number.name} selected {gone}")
+        }
+      }
     }
     :close(number, is_returned) => {
       if not @is_open(number) { return false }
-      @papers[number].closing = if is_returned { "returned unused (r)" } else { "cancelled (r)" }
+      @close(number, if is_returned { "returned unused (r)" } else { "cancelled (r)" })
     }
   }
 
   true
+}
+
+fn Model.close(edit self, number: Number, how: Str) {
+  @papers[number].closing = how
+  @papers[number].events.push("Closed: {how}")
+}
+
+fn Paper.follows(self, exam: Exam, who: Who) -> Bool {
+  @closing is none and @exam == exam and @followed.has(who)
+}
+
+fn Model.tell_followers(edit self, exam: Exam, who: Who, event: Str) {
+  for _, edit paper in @papers {
+    if paper.follows(exam, who) { paper.events.push(event) }
+  }
+}
+
+fn strike_event(was: Person) -> Text {
+  details = was.details
+  preference = details.category?.name.upper_ascii() else "no preference"
+  entry = "{details.name()}, {details.score()}, {preference}, applied {details.applied()}"
+  "Before the issue, struck {was.who.name} ({entry}): r"
 }
 
 fn Model.is_open(self, number: Number) -> Bool {
@@ -104,8 +174,8 @@ fn Model.may_select(self, paper: Paper, chosen: [Who]) -> Bool {
   var has_skipped_veteran = false
   for person in paper.names {
     if chosen.has(person.who) {
-      if has_skipped_veteran and not person.details.is_veteran { return false }
-    } else if person.details.is_veteran and not paper.approved.has(person.who) {
+      if has_skipped_veteran and not person.details.is_veteran() { return false }
+    } else if person.details.is_veteran() and not paper.approved.has(person.who) {
       has_skipped_veteran = true
     }
   }
@@ -116,10 +186,9 @@ fn Model.may_select(self, paper: Paper, chosen: [Who]) -> Bool {
 fn command_for(step: Step) -> Text {
   match step {
     :add(exam, who, details) => {
-      score = if details.is_high { 100 } else { 99 }
-      day = if details.is_early { 10 } else { 20 }
-      preference = if details.is_veteran { "--preference xp" } else { "" }
-      "add {exam.name} {who.name} --name N --score {score} --applied 2026-11-{day} {preference}"
+      preference = details.category.map(category => "--preference {category.name}") else ""
+      entry = "--name {details.name()} --score {details.score()} --applied {details.applied()}"
+      "add {exam.name} {who.name} {entry} {preference}"
     }
     :strike(exam, who) => "strike {exam.name} {who.name} --reason r"
     :issue(exam, number, count) => "issue {exam.name} {number.name} --to M --names {count}"
@@ -140,10 +209,10 @@ fn rows_in(printed: Str) -> List<Text> {
 fn rows_for(people: [Person]) -> List<Text> {
   var rows = List<Text>()
   for index, person in people {
-    score = if person.details.is_high { "100.00" } else { "99.00" }
-    preference = if person.details.is_veteran { "XP" } else { "-" }
-    applied = if person.details.is_early { "2026-11-10" } else { "2026-11-20" }
-    rows.push("{index + 1} {person.who.name} {score} {preference} {applied} N")
+    details = person.details
+    preference = details.category?.name.upper_ascii() else "-"
+    entry = "{details.score()} {preference} {details.applied()} {details.name()}"
+    rows.push("{index + 1} {person.who.name} {entry}")
   }
 
   rows
@@ -158,6 +227,7 @@ fn expect_same_state(model: Model) {
     printed = run("history {number.name}")
     expect printed.starts_with("Certificate {number.name} from {paper.exam.name} ")
     expect rows_in(printed) == rows_for(paper.names)
+    expect events_in(printed) == paper.events
     expect printed.contains(
       if paper.closing is some(how) { "Status: {how}\n" } else { "Status: open" }
     )
@@ -165,9 +235,25 @@ fn expect_same_state(model: Model) {
   }
 }
 
-fn perform_both(edit model: Model, step: Step) {
-  expected_code = if model.perform(step) { 0 } else { 1 }
-  expect run_command("data {command_for(step)}").exit_code == expected_code
+// Takes the steps in both. A history also has to stay just as it was when its certificate closed.
+fn expect_agreement(steps: [Step]) {
+  scenarios.run(main.main, autostart: false, () => {
+    _ = run("init")
+    for exam in Exam.all { _ = run("create {exam.name} --title T") }
+    var model = Model {}, at_closing = Map<Number, Text>()
+    for step in steps {
+      expected_code = if model.perform(step) { 0 } else { 1 }
+      expect run_command("data {command_for(step)}").exit_code == expected_code
+      if expected_code == 0 and step is :select(number, _, _) | :close(number, _) {
+        at_closing[number] = run("history {number.name}")
+      }
+
+      scenarios.move_clock(1m)
+    }
+
+    expect_same_state(model)
+    for number, printed in at_closing { expect run("history {number.name}") == printed }
+  })
 }
 
 // Random steps seldom get as far as a ruling, so each run begins with two full certificates and
@@ -179,8 +265,8 @@ fn opening_steps(details: [Details; 4], rulings: [Bool?; 4]) -> List<Step> {
   adds = people.map(person => Step.add(:clerk, person.who, person.details))
   var steps = adds + [:issue(:clerk, :one, 4), :issue(:clerk, :two, 4)]
   for person in people {
-    reversed = Details { ..person.details, is_veteran: not person.details.is_veteran }
-    steps.push(:add(:typist, person.who, reversed))
+    category: Category? = if person.details.is_veteran() { none } else { :xp }
+    steps.push(:add(:typist, person.who, Details { ..person.details, category }))
   }
 
   steps.push(:issue(:typist, :three, 4))
@@ -199,11 +285,48 @@ test "the command agrees with a plain model" (
   rulings: [Bool?; 4],
   steps: List<Step>,
 ) with scenarios {
-  scenarios.run(main.main, autostart: false, () => {
-    _ = run("init")
-    for exam in Exam.all { _ = run("create {exam.name} --title T") }
-    var model = Model {}
-    for step in opening_steps(details, rulings) + steps { perform_both(edit model, step) }
-    expect_same_state(model)
+  expect_agreement(opening_steps(details, rulings) + steps)
+}
+
+// Random steps seldom strike someone and bring them back much as they were, so these moves do.
+type Move = leave(Exam, Who) | come_back(Exam, Who, Amendment?) | hire(Exam, Who)
+type Amendment = score | category | preference | date | name
+
+fn amended(was: Details, amendment: Amendment?) -> Details {
+  match amendment {
+    none => was
+    some(:score) => Details { ..was, is_high: not was.is_high }
+    some(:category) => Details { ..was, category: if was.category == :xp { :cp } else { :xp } }
+    some(:preference) => Details { ..was, category: none }
+    some(:date) => Details { ..was, is_early: not was.is_early }
+    some(:name) => Details { ..was, is_renamed: not was.is_renamed }
+  }
+}
+
+// A hire is made from the certificate that `numbers` gives for its register, while that's free.
+fn steps_for(moves: [Move], details: [Details; 4], numbers: [Number; 2]) -> List<Step> {
+  moves.flat_map(move => match move {
+    :leave(exam, who) => [Step.strike(exam, who)]
+    :come_back(exam, who, amendment) => [
+      Step.strike(exam, who),
+      Step.add(exam, who, amended(details[Int(who)], amendment)),
+    ]
+    :hire(exam, who) => [
+      Step.issue(exam, numbers[Int(exam)], 4),
+      Step.select(numbers[Int(exam)], who, none),
+    ]
   })
+}
+
+test "a history agrees with the model, whoever came and went before and after the issue" (
+  details: [Details; 4],
+  before: [Move; 10],
+  count: NameCount,
+  while_open: [Move; 4],
+  after: List<Move>,
+) with scenarios {
+  var steps = Exam.all.flat_map(exam => Who.all.map(who => Step.add(exam, who, details[Int(who)])))
+  steps += steps_for(before, details, [:two, :three]) + [:issue(:clerk, :one, count)]
+  steps += steps_for(while_open, details, [:four, :three]) + [:close(:one, true)]
+  expect_agreement(steps + steps_for(after, details, [:four, :three]))
 }
