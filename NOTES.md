@@ -2,7 +2,6 @@
 
 ## Open questions about the spec
 - **Does a preference eligible still block a nonveteran after leaving the register?** One may be struck, or selected from another certificate, while a certificate that lists them is open. The spec gives one exception, an approved objection, so they still block. Otherwise a strike would be a way around the ruling. Staff can get an objection approved, or cancel the certificate and issue a new one.
-- **Should a history show who was struck before the issue?** It only covers the certificate's own names, from its issue on. So staff can strike a preference eligible, issue a certificate and restore them, and a nonveteran can then be selected with no objection and no sign of it in the history. The strike and its reason are in the journal, but no report prints them. A history could also list anyone who would have made the certificate but for a strike.
 - **Do preference points get added to a score?** The spec names none, so the score that staff enter is the final one, and all categories of preference rank alike.
 - **What is the tie-breaking data?** Here it's the date of application, earliest first, and then the candidate's id.
 - **How long may a certificate stay open?** The spec sets no deadline, and a ruling can take weeks. So a certificate stays open from one run to the next, and is listed as outstanding until staff close it. Nothing closes one automatically.
@@ -16,6 +15,8 @@
 5. Nobody is selected unless they're on the certificate and still on the register.
 6. A change that was confirmed survives any crash, and its loss to damage is reported. One that was refused leaves no trace.
 7. Replay gives the same register order and certificate states that the original session held.
+8. A history shows every strike that took someone from a place above the certificate's last name, unless they were put back or selected before the issue.
+9. A closed certificate's history never changes, whatever is recorded later.
 
 ## Other rules
 - Ids are ASCII letters, digits and `- _ . /`. They're compared as text, so case matters and `c10` comes before `c2`.
@@ -26,5 +27,6 @@
 - All of a certificate's selections are recorded at once. A preference eligible who is among them isn't passed over. Choosing one preference eligible over another needs no objection.
 - To correct an entry, strike it and add it again. Anyone who was struck or selected may be added again, but while they're on an open certificate, only with the same details.
 - An objection can only name a preference eligible on an open certificate. After a denial another may be filed, but an approval is final. One that's still waiting when the certificate closes lapses.
-- A history runs from a certificate's issue to its closing, with times in UTC. It includes strikes, restorations and selections elsewhere of its names, but not refused commands.
+- A history begins with those strikes, in the journal's order and however old, each with the entry as it was when struck. Being put back means being added to that register with the same score, category of preference and date of application, under any name. Only a selection from that register counts.
+- It then runs from the issue to the closing, with times in UTC. It includes strikes, selections elsewhere and any add, which it calls a restoration, of the certificate's names and of those whose strikes it lists. It leaves out refused commands.
 - An entry that can't be read, or that the rules refuse, stops every command as damage does.

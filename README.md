@@ -28,6 +28,8 @@ Build it with `stet build -o tmp/eligibles`, and put that on your PATH. The firs
 
 `eligibles data COMMAND --help` lists a command's options.
 
+A history also lists anyone who was struck, before the issue, from a place above the certificate's last name, unless they had been put back or selected by then. Such a strike doesn't block a selection.
+
 | Exit code | Meaning | Was the change saved? |
 |-|-|-|
 | 0 | Success | Yes |
@@ -55,6 +57,7 @@ Each command replays the whole journal. With 200,000 eligibles and 10,000 certif
 - Every certificate that a command saves has the top names of its register as that stands just then, in order, and skips nobody. It has as many as were asked for, or everyone if there are fewer.
 - An open certificate keeps its names, and stops being open only by being closed. It can always be returned or cancelled, and once it's closed it never changes.
 - Whoever is selected was on the certificate and still on its register, and leaves that register.
+- The search for earlier strikes finds every one from the register whose entry stood above a given name, and no other, oldest first. It leaves one out just when that candidate was later selected from the register, or added again with the same score, category and date. That a history searches the entries before its issue, for its last name, and prints what's found, is only tested.
 - Every change that the rules allow is accepted, including every fair selection, and no other is. src/rules/requirements.stet spells those rules out.
 - A change leaves the other eligibles, registers and certificates alone. A refused one alters nothing and isn't written.
 - A command saves at most one change, which is the one that it was asked for, and a report saves none. A change is only confirmed after the log has accepted it. After exit code 1 the log wasn't given the change, and after 3 it either wasn't given it or said that it wasn't saved. Code 4 only comes once the log has been given it.
@@ -70,11 +73,11 @@ Each command replays the whole journal. With 200,000 eligibles and 10,000 certif
 Ids, names, reasons and scores are checked at run time, as they're read from the command line or the journal.
 
 ## What's only tested
-- That a command line is read correctly, and that each report and message is right, including what a history shows. Generated sessions on two registers are compared with a plain model.
+- That a command line is read correctly, and that each report and message is right, including what a history shows, and that a closed certificate's history never changes. Generated sessions on two registers are compared with a plain model.
 - That the log hands back what was saved, and that a change is saved wholly or not at all through kills, power losses and disk failures.
 - That a power loss doesn't undo what a report showed, unless the report gave a warning.
 - That damage and lost entries are reported, and that an entry which the rules refuse stops every command.
-- That a large office stays fast, whatever its changes.
+- That a large office stays fast, whatever its changes, and so does a history that follows many strikes.
 - That commands can run at once, that the journal is private, and which code lost output gives.
 
 ## Layout

@@ -7,6 +7,7 @@ import rules/fields { CandidateId, CertificateId, RegisterId }
 import rules/office { Office }
 import storage/journal { Entry }
 import ./reports
+import ./strikes { Strike }
 
 pub fn report(office: Office, entries: [Entry], id: CertificateId) -> Text {
   proved require office.changes == entries.map(entry => entry.change)
@@ -19,21 +20,36 @@ pub fn report(office: Office, entries: [Entry], id: CertificateId) -> Text {
   issued = entries.find_where(entry => entry.change is :issue(each) and each.id == id)
     else panic("the office was built from these entries")
 
-  named = Set.of(certificate.names.map(name => (certificate.register, name.id)))
+  last = certificate.names.last() else panic("an empty register can't be certified")
+  var followed = Set.of(certificate.names.map(name => (certificate.register, name.id)))
+  for strike in strikes.before_issue(office, entries[..issued], certificate.register, last) {
+    text.add(line(entries[strike.position].at, describe_strike(strike)))
+    followed.add((certificate.register, strike.eligible.id))
+  }
+
   for entry in entries[issued..] {
-    event = describe(office, certificate, named, entry.change) else continue
-    text.add("{zone.format("%Y-%m-%d %H:%M:%S", entry.at)} UTC  {event}\n")
+    event = describe(office, certificate, followed, entry.change) else continue
+    text.add(line(entry.at, event))
     if entry.change is :close(closed, _) and closed == id { break }
   }
 
   text
 }
 
+fn line(at: Moment, event: Str) -> Text { "{zone.format("%Y-%m-%d %H:%M:%S", at)} UTC  {event}\n" }
+
+fn describe_strike(strike: Strike) -> Text {
+  was = strike.eligible
+  preference = was.preference?.name.upper_ascii() else "no preference"
+  details = "{was.name}, {was.score}, {preference}, applied {was.applied}"
+  "Before the issue, struck {was.id} ({details}): {strike.reason}"
+}
+
 // Returns none if the change has no bearing on this certificate.
 fn describe(
   office: Office,
   certificate: Certificate,
-  named: Set<(RegisterId, CandidateId)>,
+  followed: Set<(RegisterId, CandidateId)>,
   change: Change,
 ) -> Text? {
   match change {
@@ -44,14 +60,14 @@ fn describe(
       "Objection to {candidate} {reports.decision(ruling)} by {ruling.official}: {ruling.reason}"
     :close(id, outcome) if id == certificate.id => "Closed: {reports.outcome_text(outcome)}"
 
-    // These explain why someone on the certificate could or couldn't be selected.
-    :strike(register, candidate, reason) if named.has((register, candidate)) =>
+    // These say what became of those on the certificate, and of those who were struck to make way.
+    :strike(register, candidate, reason) if followed.has((register, candidate)) =>
       "Struck {candidate} from the register: {reason}"
-    :add(register, eligible) if named.has((register, eligible.id)) =>
+    :add(register, eligible) if followed.has((register, eligible.id)) =>
       "Restored {eligible.id} to the register"
     :close(other, :selected(chosen)) => {
       register = office.closed[other].certificate.register
-      gone = chosen.filter(candidate => named.has((register, candidate)))
+      gone = chosen.filter(candidate => followed.has((register, candidate)))
       if gone.is_empty() { none } else { "Certificate {other} selected {reports.id_list(gone)}" }
     }
     :create(_, _)

@@ -70,3 +70,35 @@ test "a large office replays any kind of change, and prints a history, in time" 
     expect event_count == 1 + if work is :add { 0 } else { changes_for(work, certificates[0]).size }
   })
 }
+
+// The strikes are each of a different candidate, or all of one whose score keeps changing.
+test "a history is printed in time, however many strikes came before the issue" {
+  is_one_candidate = each(false, true)
+  is_undone = each(false, true)
+  struck = List.filled_by(size, n => {
+    Eligible { ..person(n), id: person(if is_one_candidate { 0 } else { n }).id }
+  })
+
+  last = person(size)
+  certificate = Certificate {
+    id: CertificateId("c"),
+    register: clerk,
+    manager: "Gray",
+    names: [last],
+  }
+
+  round = struck.flat_map(name => [Change.add(clerk, name), Change.strike(clerk, name.id, "Moved")])
+
+  // A second round undoes each strike of the first, and makes another.
+  var changes = [Change.create(clerk, "Clerk"), Change.add(clerk, last)] + round
+  if is_undone { changes += round }
+  changes.push(:issue(certificate))
+  changes += round
+
+  session((edit office) => {
+    for change in changes { office.apply(change) }
+    entries = changes.map(change => Entry { at: Clock.now(), change })
+    printed = history.report(office, entries, certificate.id)
+    expect printed.count("Before the issue") == size and printed.count("Restored") == size
+  })
+}
