@@ -112,6 +112,36 @@ test "a copy that lacks the selection doesn't let the certificate be closed agai
   })
 }
 
+const no_count = "eligibles: journal.count is missing, so entries may have been lost. Restore a backup, or run `init` to accept the journal as it is\n"
+
+const no_count_warning =
+  "eligibles: warning: journal.count is missing, so check that the latest changes are there\n"
+
+test "nor does a copy that lacks the tally too" with scenarios {
+  with_two_certificates(() => {
+    journal = read_file_bytes("data/journal.0") else panic("there's a journal")
+    _ = run("select c1 ann")
+    write_file("data/journal.0", journal)
+    scenarios.remove_file("data/journal.count")
+
+    expect run_command("data cancel c1 --reason Again")
+      == CommandResult { exit_code: 3, stderr: no_count }
+  })
+}
+
+test "empty files with no tally are refused until init accepts them" with scenarios {
+  scenarios.run(main.main, autostart: false, () => {
+    for name in ["data/journal.0", "data/journal.1"] { write_file(name, []) }
+    expect run_command("data create clerk --title 'Clerk II'")
+      == CommandResult { exit_code: 3, stderr: no_count }
+
+    outcome = run_command("data init")
+    expect outcome.exit_code == 0 and outcome.stdout == "The journal is ready.\n"
+    expect outcome.stderr.contains(no_count_warning)
+    expect run("create clerk --title 'Clerk II'") == "Created register clerk.\n"
+  })
+}
+
 test "a copy whose files are empty isn't taken for an empty office" with scenarios {
   with_two_certificates(() => {
     for name in ["data/journal.0", "data/journal.1"] { write_file(name, []) }
