@@ -142,6 +142,50 @@ test "empty files with no tally are refused until init accepts them" with scenar
   })
 }
 
+const reports: List<Text> = state + ["data certificates --open", "data history c1"]
+
+// Returns every file on the machine.
+fn all_files() -> Map<Text, List<u8>> { scenarios.main_host().edit_disk((edit disk) => disk.files) }
+
+// Opening a log tidies it, so most of these would be changed by a check that came too late.
+type Harm = intact | cut_short | emptied | overwritten | first_file_gone | second_file_gone
+
+fn harm_log(harm: Harm) {
+  var journal = read_file_bytes("data/journal.0") else panic("there's a journal")
+  at = journal.find_bytes("Unlicensed") else panic("it has the objection")
+  match harm {
+    :intact => {}
+    :cut_short => write_file("data/journal.0", journal[..at])
+    :emptied => for name in ["data/journal.0", "data/journal.1"] { write_file(name, []) }
+    :overwritten => {
+      journal[at] = 'X'
+      write_file("data/journal.0", journal)
+    }
+    :first_file_gone => scenarios.remove_file("data/journal.0")
+    :second_file_gone => scenarios.remove_file("data/journal.1")
+  }
+}
+
+test "with no tally, every command but init is refused and changes no file" with scenarios {
+  harm = each(Harm.all)
+  others: List<Text> = [
+    "data deny c2 bob --by Hale --reason Unproved",
+    "data return c1 --reason Unfunded",
+    "data history no-such-certificate",
+    "data strike no-such-register ann --reason Moved",
+  ]
+
+  with_two_certificates(() => {
+    harm_log(harm)
+    scenarios.remove_file("data/journal.count")
+    files = all_files()
+    for command in Write.all.map(write => Text(write.arguments)) + reports + others {
+      expect run_command(command) == CommandResult { exit_code: 3, stderr: no_count }
+      expect all_files() == files
+    }
+  })
+}
+
 test "a copy whose files are empty isn't taken for an empty office" with scenarios {
   with_two_certificates(() => {
     for name in ["data/journal.0", "data/journal.1"] { write_file(name, []) }

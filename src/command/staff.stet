@@ -8,6 +8,7 @@ import rules/office { Office }
 import rules/ranking { Eligible }
 import server/wal
 import storage/journal { JournalError }
+import storage/tally
 import ./history
 import ./options { Command, Create, Rule, Why }
 import ./problems
@@ -81,6 +82,9 @@ fn perform(folder: Path, command: Command) -> Text {
   }
 
   claim if succeeds and is_change(command) { journal.commit returned _ }
+
+  // Only `init` accepts a journal that has no tally.
+  claim if succeeds and command is not :init { tally.check returned :up_to_date | :behind }
 
   // It refuses no change of its own accord. A draft only fails if there's no such register.
   claim if fails Refusal and is_change(command) {
