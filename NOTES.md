@@ -5,7 +5,6 @@
 - **Do preference points get added to a score?** The spec names none, so the score that staff enter is the final one, and all categories of preference rank alike.
 - **What is the tie-breaking data?** Here it's the date of application, earliest first, and then the candidate's id.
 - **How long may a certificate stay open?** The spec sets no deadline, and a ruling can take weeks. So a certificate stays open from one run to the next, and is listed as outstanding until staff close it. Nothing closes one automatically.
-- **Should a journal with no journal.count be refused?** Earlier versions kept none, so it only gets a warning. But a copy that lacks both that file and the end of its log looks the same, and a closed certificate could be open again in it. Refusing would stop that, and would make staff run `init` once on each older journal and backup.
 
 ## Rules that must always hold
 1. No nonveteran is selected over a higher-standing preference eligible on the same certificate, unless an approved objection names that eligible for that certificate.
@@ -17,6 +16,7 @@
 7. Replay gives the same register order and certificate states that the original session held.
 8. A history shows every strike that took someone from a place above the certificate's last name, unless they were put back or selected before the issue.
 9. A closed certificate's history never changes, whatever is recorded later.
+10. Only `init` accepts a journal that has no count.
 
 ## Other rules
 - Ids are ASCII letters, digits and `- _ . /`. They're compared as text, so case matters and `c10` comes before `c2`.

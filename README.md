@@ -47,7 +47,7 @@ Commands may run at the same time, and take turns. The journal's files belong to
 
 Damage stops every command with exit code 3. So does a journal that has lost confirmed entries, as a copy that was cut short may have: the file journal.count says how many there should be. Restore a backup if you can. If you can't, and the message is about the count, remove journal.count, run `init` and make any lost changes again.
 
-If journal.count is missing, commands go on with a warning, until `init` or a change starts a new one. That's to be expected of a journal from an earlier version. **After a restore, it means that the copy may be incomplete.**
+If journal.count is missing, every command but `init` exits with 3 and changes no file. Restore a backup, or run `init`, which warns, accepts the journal as it is and starts a new count. A journal from a version that kept no count needs that once. **After a restore, a missing count means that the copy may be incomplete,** and a certificate that was closed may be open again in it.
 
 Each command replays the whole journal. With 200,000 eligibles and 10,000 certificates, one takes under a second and about 200 MB at most.
 
@@ -61,6 +61,7 @@ Each command replays the whole journal. With 200,000 eligibles and 10,000 certif
 - Every change that the rules allow is accepted, including every fair selection, and no other is. src/rules/requirements.stet spells those rules out.
 - A change leaves the other eligibles, registers and certificates alone. A refused one alters nothing and isn't written.
 - A command saves at most one change, which is the one that it was asked for, and a report saves none. A change is only confirmed after the log has accepted it. After exit code 1 the log wasn't given the change, and after 3 it either wasn't given it or said that it wasn't saved. Code 4 only comes once the log has been given it.
+- No command but `init` succeeds, opens the log to write or saves a count, unless it has read journal.count.
 - Commands only open the log and add to it. None checkpoints it, which would erase its entries.
 - Replay accepts every entry that a session saved, and gives the same register order and certificate states, provided that the log hands back the records that it was given, in order.
 
@@ -77,6 +78,7 @@ Ids, names, reasons and scores are checked at run time, as they're read from the
 - That the log hands back what was saved, and that a change is saved wholly or not at all through kills, power losses and disk failures.
 - That a power loss doesn't undo what a report showed, unless the report gave a warning.
 - That damage and lost entries are reported, and that an entry which the rules refuse stops every command.
+- That a missing count gives exit code 3 and leaves every file as it was, and that `init` then keeps the entries.
 - That a large office stays fast, whatever its changes, and so does a history that follows many strikes.
 - That commands can run at once, that the journal is private, and which code lost output gives.
 

@@ -194,18 +194,23 @@ test "a copy whose files are empty isn't taken for an empty office" with scenari
   })
 }
 
-test "a journal with no tally gets a warning, until init or a change starts one" with scenarios {
-  warning =
-    "eligibles: warning: journal.count is missing, so check that the latest changes are there\n"
-
+test "init warns of a journal with no tally, keeps its entries and starts one" with scenarios {
   with_two_certificates(() => {
-    stdout = run("certificates")
+    printed = run("history c2")
     scenarios.remove_file("data/journal.count")
-    expect run_command("data certificates") == CommandResult { stdout, stderr: warning }
+    expect run_command("data init")
+      == CommandResult { stdout: "The journal is ready.\n", stderr: no_count_warning }
 
-    outcome = run_command(each("data init", "data create typist --title Typist"))
-    expect outcome.exit_code == 0 and outcome.stderr == warning
-    expect run("certificates") == stdout
+    expect scenarios.read_file("data/journal.count") == "8\n"
+    expect run("history c2") == printed
+    _ = run("create typist --title Typist")
+  })
+}
+
+test "whatever fails, init accepts a journal with no tally wholly or not at all" with scenarios {
+  with_two_certificates(() => {
+    scenarios.remove_file("data/journal.count")
+    check_all_or_nothing("data init", reads: state)
   })
 }
 

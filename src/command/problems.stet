@@ -20,6 +20,10 @@ pub fn report(exit: Exit, message: Str) -> u8 {
 pub fn report_journal_error(problem: JournalError) -> u8 {
   match problem {
     :missing => report(:journal_failed, "that folder has no journal (`init` starts one)")
+    :no_tally => report(
+      :journal_failed,
+      "journal.count is missing, so entries may have been lost. Restore a backup, or run `init` to accept the journal as it is",
+    )
     :unreadable(e) => report(:journal_failed, "the journal can't be read: {e.operator_message()}")
     :not_saved(e) => report(:journal_failed, "nothing was saved: {e.operator_message()}")
     :maybe_saved(e) =>

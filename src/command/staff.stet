@@ -83,8 +83,14 @@ fn perform(folder: Path, command: Command) -> Text {
 
   claim if succeeds and is_change(command) { journal.commit returned _ }
 
-  // Only `init` accepts a journal that has no tally.
-  claim if succeeds and command is not :init { tally.check returned :up_to_date | :behind }
+  // Only `init` accepts a journal that has no tally. No other command opens it to write, or starts
+  // one.
+  claim if succeeds and command is not :init { tally.load returned some(_) }
+  claim before wal.open_blocking(_, _, _) { command is :init or tally.load returned some(_) }
+  claim before tally.save(_, _) { command is :init or tally.load returned some(_) }
+
+  // `run` needs this for its exit code 4.
+  claim if fails JournalError.maybe_saved(_) { wal.BlockingLog.append called }
 
   // It refuses no change of its own accord. A draft only fails if there's no such register.
   claim if fails Refusal and is_change(command) {

@@ -18,19 +18,19 @@ pub Entry is Bytes { is_saved = true }
 
 pub type JournalError =
   | missing
+  | no_tally
   | unreadable(error.Error)
   | not_saved(error.Error)
   | maybe_saved(error.Error)
 
-// Makes an empty journal in `folder`, unless it has one.
+// Makes an empty journal in `folder`, or accepts the one that's there, even if it has no tally.
 pub fn init(folder: Path) {
   io.make_private_folders(folder)
   _lock = io.lock("{folder}/")
 
   // The tally comes first, so that a crash doesn't leave a log without one.
-  if not io.exists("{folder}/{log_name}.0") and not io.exists("{folder}/{log_name}.1") {
-    tally.start(folder)
-  }
+  if log_file_count(folder) == 0 { tally.start(folder) }
+  counted = tally.load(folder) catch e { fail JournalError.unreadable(e) }
 
   // This opens a journal that's already there too, since an interrupted run may not have synced it.
   session((edit office) => {
@@ -42,7 +42,13 @@ pub fn init(folder: Path) {
       fail JournalError.not_saved(e)
     }
 
-    update_tally(folder, log, entry_count)
+    if counted is none {
+      Log.line(
+        "eligibles: warning: journal.count is missing, so check that the latest changes are there"
+      )
+    }
+
+    update_tally(folder, log, counted, entry_count)
   })
 }
 
@@ -51,8 +57,9 @@ pub fn read<R: Owned, E>(folder: Path, look: fn(Office, [Entry]) -> R fails E) -
   // It waits for its turn, or it could show a change that's still being saved, and may yet fail.
   claim before wal.read(_, _, _) { io.lock returned _ }
 
-  if not exists(folder) { fail JournalError.missing }
+  if log_file_count(folder) == 0 { fail JournalError.missing }
   _lock = io.lock("{folder}/", shared: true)
+  counted = check_files(folder)
 
   // A save that failed may have taken its entry back without a sync, and then a power failure could
   // restore it. A disk that can't sync can still be read, as a backup may have to be.
@@ -71,10 +78,10 @@ pub fn read<R: Owned, E>(folder: Path, look: fn(Office, [Entry]) -> R fails E) -
       fail JournalError.unreadable(e)
     }
 
-    standing = tally.check(folder, entries.size) catch e { fail JournalError.unreadable(e) }
+    check_none_lost(counted, entries.size)
 
     // If that entry's own sync failed, a later one doesn't save it. Only a writer can mend that.
-    if standing is :behind {
+    if counted < entries.size {
       Log.line(
         "eligibles: warning: the last change was interrupted. Run `init` to be sure that it lasts"
       )
@@ -103,8 +110,15 @@ pub fn commit<E>(folder: Path, propose: fn(Office) -> Change fails E) -> Change 
     after append(_, _) returned _ { tally.save returned _ }
   }
 
-  if not exists(folder) { fail JournalError.missing }
+  // A change is only in doubt once the log has been given it.
+  claim if fails JournalError.maybe_saved(_) { wal.BlockingLog.append called }
+
+  // Only the rules refuse one, whether as it's drafted or as it's applied.
+  claim if fails Refusal(_) { apply_and_save failed Refusal or Office.draft failed _ }
+
+  if log_file_count(folder) == 0 { fail JournalError.missing }
   _lock = io.lock("{folder}/")
+  counted = check_files(folder)
 
   session((edit office) => {
     var entry_count = 0
@@ -117,7 +131,7 @@ pub fn commit<E>(folder: Path, propose: fn(Office) -> Change fails E) -> Change 
       fail JournalError.unreadable(e)
     }
 
-    update_tally(folder, log, entry_count)
+    update_tally(folder, log, counted, entry_count)
     change = propose(office)
     apply_and_save(edit office, edit log, change)
     tally.save(folder, entry_count + 1) catch e { fail JournalError.maybe_saved(e.error()) }
@@ -126,9 +140,9 @@ pub fn commit<E>(folder: Path, propose: fn(Office) -> Change fails E) -> Change 
 }
 
 // Checks a log that was just opened, and counts any entry that an interrupted command left in it.
-fn update_tally(folder: Path, log: wal.BlockingLog, entry_count: Int) {
-  standing = tally.check(folder, entry_count) catch e { fail JournalError.unreadable(e) }
-  if standing is :up_to_date { return }
+fn update_tally(folder: Path, log: wal.BlockingLog, counted: Int?, entry_count: Int) {
+  if counted is some(count) { check_none_lost(count, entry_count) }
+  if counted == entry_count { return }
 
   // Until the log has been mended, a power failure could still take that entry.
   if not log.is_ok() {
@@ -136,6 +150,16 @@ fn update_tally(folder: Path, log: wal.BlockingLog, entry_count: Int) {
   }
 
   tally.save(folder, entry_count)
+}
+
+fn check_none_lost(counted: Int, entry_count: Int) {
+  if entry_count < counted {
+    fail JournalError.unreadable(
+      error.other(
+        "it had {counted} entries, and only {entry_count} are left. Restore a backup, or see README.md"
+      )
+    )
+  }
 }
 
 // Applying before saving is safe, because the office is thrown away if the save fails.
@@ -147,11 +171,21 @@ fn apply_and_save(edit office: Office, edit log: wal.BlockingLog, change: Change
   append(edit log, change)
 }
 
-// The log would make a new journal in any folder, and so hide a mistyped path. An interrupted
-// `init` may leave one file of the two. Running it again finishes the job, or reports that data was
-// lost.
-fn exists(folder: Path) -> Bool {
-  io.exists("{folder}/{log_name}.0") and io.exists("{folder}/{log_name}.1")
+// The log would make a new journal in any folder, and so hide a mistyped path.
+fn log_file_count(folder: Path) -> Int {
+  Int(io.exists("{folder}/{log_name}.0")) + Int(io.exists("{folder}/{log_name}.1"))
+}
+
+// Fails unless the journal has all of its files, and returns its tally. This has to come before the
+// log is opened, which may change it.
+fn check_files(folder: Path) -> Int {
+  counted =
+    (tally.load(folder) catch e { fail JournalError.unreadable(e) }) else fail JournalError.no_tally
+
+  // An interrupted `init` may leave one file of the two. Running it again finishes the job, or
+  // reports that data was lost.
+  if log_file_count(folder) < 2 { fail JournalError.missing }
+  counted
 }
 
 // Returns whether a replay has gained just one change, which is the one that was saved in `record`.

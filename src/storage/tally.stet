@@ -7,31 +7,20 @@ import io
 
 const file_name = "journal.count"
 
-pub type Standing = up_to_date | behind | missing
+// Returns none if there's no tally.
+pub fn load(folder: Path) -> Int? fails error.Error {
+  claim if succeeds { (result is not none) == (io.read returned _) }
 
-// Fails if the journal has fewer entries than it once had.
-pub fn check(folder: Path, entry_count: Int) -> Standing fails error.Error {
   saved = io.read("{folder}/{file_name}") catch e {
-    if e.reason is not :missing { fail error.other("{e}") }
-
-    // A journal from an earlier version has no tally, so this can't be refused.
-    Log.line(
-      "eligibles: warning: {file_name} is missing, so check that the latest changes are there"
-    )
-    return :missing
+    if e.reason is :missing { return none }
+    fail error.other("{e}")
   }
 
   // Without the line's end, a number that was cut short would pass for a smaller one.
   tally = saved.strip_suffix("\n")?.parse_digits(10)
     else fail error.other("{file_name} is damaged. Restore a backup, or see README.md")
 
-  if entry_count < tally {
-    fail error.other(
-      "it had {tally} entries, and only {entry_count} are left. Restore a backup, or see README.md"
-    )
-  }
-
-  if entry_count == tally { :up_to_date } else { :behind }
+  tally
 }
 
 pub fn save(folder: Path, entry_count: Int) {
