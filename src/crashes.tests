@@ -91,6 +91,20 @@ test "a damaged entry stops every command, even if it's the last one" with scena
   })
 }
 
+fn expect_damage_report(outcome: CommandResult) {
+  expect outcome.exit_code == 3 and outcome.stdout == ""
+  expect outcome.stderr.contains("the journal is damaged") and not outcome.stderr.contains("stet")
+  expect outcome.stderr.ends_with("Restore a backup, or see README.md\n")
+}
+
+test "damage gets advice that staff can follow" with scenarios {
+  command = each("data create typist --title Typist", "data init", "data registers")
+  with_two_certificates(() => {
+    harm_log(:overwritten)
+    expect_damage_report(run_command(command))
+  })
+}
+
 test "init doesn't put an empty journal in place of one that was lost" with scenarios {
   with_two_certificates(() => {
     scenarios.remove_file("data/journal.0")
