@@ -56,6 +56,7 @@ test "when the disk fails, the exit code says whether the change may have been s
     scenarios.set_disk_fault(failure.fault)
     outcome = run_command("data issue clerk c3 --to Gray")
     expect outcome.exit_code == failure.exit_code and outcome.stdout == ""
+    expect not outcome.stderr.contains("stet") and not outcome.stderr.contains("damaged")
 
     scenarios.set_disk_fault(:ok)
     if outcome.exit_code == 3 { expect_refusal("history c3", "there's no certificate c3") }
@@ -102,6 +103,36 @@ test "damage gets advice that staff can follow" with scenarios {
   with_two_certificates(() => {
     harm_log(:overwritten)
     expect_damage_report(run_command(command))
+  })
+}
+
+// The log writes a mark after its last entry, which a power failure may lose. Without that, damage
+// to the last entry looks like a write that was cut short, and only the tally shows it.
+test "whichever byte of an entry is changed, every command gives that advice" with scenarios {
+  command = each("data create typist --title Typist", "data init", "data registers")
+  has_mark = each(true, false)
+  scenarios.run(main.main, autostart: false, () => {
+    expect run_command("data init").exit_code == 0
+    _ = run("create clerk --title Clerk")
+    _ = run("add clerk ann --name Ann --score 95 --applied 2026-11-04")
+    intact = all_files()
+    journal = intact["data/journal.0"]
+    end = (journal.find_last_bytes("\n\n") else panic("the mark follows the last entry")) + 1
+    for at in 0..end {
+      for name, contents in intact { write_file(name, contents) }
+      var damaged = copy journal[..if has_mark { journal.size } else { end }]
+      damaged[at] ^= 1
+      write_file("data/journal.0", damaged)
+      expect_damage_report(run_command(command))
+    }
+  })
+}
+
+test "whatever else harms the log, init gives that advice" with scenarios {
+  harm = each(Harm.cut_short, Harm.emptied, Harm.first_file_gone)
+  with_two_certificates(() => {
+    harm_log(harm)
+    expect_damage_report(run_command("data init"))
   })
 }
 
