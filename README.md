@@ -45,7 +45,7 @@ After a "perhaps" or a crash, check whether the change is there. If the report w
 
 Commands may run at the same time, and take turns. The journal's files belong to the account that ran `init`, and no other may read them. To back up, copy the whole folder while no command is running.
 
-Damage stops every command with exit code 3. So does a journal that has lost confirmed entries, as a copy that was cut short may have: the file journal.count says how many there should be. Restore a backup if you can. If you can't, and the message is about the count, remove journal.count, run `init` and make any lost changes again.
+Damage stops every command with exit code 3. So does a journal that has lost confirmed entries, as a copy that was cut short may have: the file journal.count says how many there should be. Restore a backup if you can: put the damaged folder aside, copy the whole backup into its place, and make any later changes again. If you can't, and the message is about journal.count or the number of entries, remove journal.count, run `init` and make any lost changes again. If it says that journal.0 or journal.1 can't be replayed, no command can mend that, so keep the folder unchanged for an expert.
 
 If journal.count is missing, every command but `init` exits with 3 and changes no file. Restore a backup, or run `init`, which warns, accepts the journal as it is and starts a new count. A journal from a version that kept no count needs that once. **After a restore, a missing count means that the copy may be incomplete,** and a certificate that was closed may be open again in it.
 
@@ -77,7 +77,7 @@ Ids, names, reasons and scores are checked at run time, as they're read from the
 - That a command line is read correctly, and that each report and message is right, including what a history shows, and that a closed certificate's history never changes. Generated sessions on two registers are compared with a plain model.
 - That the log hands back what was saved, and that a change is saved wholly or not at all through kills, power losses and disk failures.
 - That a power loss doesn't undo what a report showed, unless the report gave a warning.
-- That damage and lost entries are reported, and that an entry which the rules refuse stops every command.
+- That damage and lost entries are reported, with advice that staff can follow, and that an entry which the rules refuse stops every command.
 - That a missing count gives exit code 3 and leaves every file as it was, and that `init` then keeps the entries.
 - That a large office stays fast, whatever its changes, and so does a history that follows many strikes.
 - That commands can run at once, that the journal is private, and which code lost output gives.

@@ -265,7 +265,7 @@ test "a log that's gone is reported for as long as its tally is there" with scen
     expect run_command("data init").exit_code == 3
     expect run_command("data registers") == CommandResult {
       exit_code: 3,
-      stderr: "eligibles: the journal can't be read: it had 8 entries, and only 0 are left. Restore a backup, or see README.md\n",
+      stderr: "eligibles: the journal is damaged: it had 8 entries, and only 0 are left. Restore a backup, or see README.md\n",
     }
   })
 }

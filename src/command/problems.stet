@@ -24,11 +24,17 @@ pub fn report_journal_error(problem: JournalError) -> u8 {
       :journal_failed,
       "journal.count is missing, so entries may have been lost. Restore a backup, or run `init` to accept the journal as it is",
     )
+    :damaged => report_damage("journal.0 or journal.1 can't be replayed")
+    :lost_entries(had, left) => report_damage("it had {had} entries, and only {left} are left")
     :unreadable(e) => report(:journal_failed, "the journal can't be read: {e.operator_message()}")
     :not_saved(e) => report(:journal_failed, "nothing was saved: {e.operator_message()}")
     :maybe_saved(e) =>
       report(:uncertain, "the change may have been saved, so check: {e.operator_message()}")
   }
+}
+
+fn report_damage(detail: Str) -> u8 {
+  report(:journal_failed, "the journal is damaged: {detail}. Restore a backup, or see README.md")
 }
 
 pub fn report_lost_output(problem: io.Error) -> u8 {

@@ -16,9 +16,12 @@ pub data Entry { at: Moment, change: Change }
 
 pub Entry is Bytes { is_saved = true }
 
+// `damaged` leaves out the log's own message, whose advice is for programmers.
 pub type JournalError =
   | missing
   | no_tally
+  | damaged
+  | lost_entries(had: Int, left: Int)
   | unreadable(error.Error)
   | not_saved(error.Error)
   | maybe_saved(error.Error)
@@ -39,7 +42,7 @@ pub fn init(folder: Path) {
       entry_count += 1
       replay(edit office, record) is not none
     }) catch e {
-      fail JournalError.not_saved(e)
+      fail if e.cause is :damaged { JournalError.damaged } else { JournalError.not_saved(e) }
     }
 
     if counted is none {
@@ -75,7 +78,7 @@ pub fn read<R: Owned, E>(folder: Path, look: fn(Office, [Entry]) -> R fails E) -
       entries.push(replay(edit office, record) else return false)
       true
     }) catch e {
-      fail JournalError.unreadable(e)
+      fail if e.cause is :damaged { JournalError.damaged } else { JournalError.unreadable(e) }
     }
 
     check_none_lost(counted, entries.size)
@@ -128,7 +131,7 @@ pub fn commit<E>(folder: Path, propose: fn(Office) -> Change fails E) -> Change 
       entry_count += 1
       replay(edit office, record) is not none
     }) catch e {
-      fail JournalError.unreadable(e)
+      fail if e.cause is :damaged { JournalError.damaged } else { JournalError.unreadable(e) }
     }
 
     update_tally(folder, log, counted, entry_count)
@@ -153,13 +156,7 @@ fn update_tally(folder: Path, log: wal.BlockingLog, counted: Int?, entry_count: 
 }
 
 fn check_none_lost(counted: Int, entry_count: Int) {
-  if entry_count < counted {
-    fail JournalError.unreadable(
-      error.other(
-        "it had {counted} entries, and only {entry_count} are left. Restore a backup, or see README.md"
-      )
-    )
-  }
+  if entry_count < counted { fail JournalError.lost_entries(counted, entry_count) }
 }
 
 // Applying before saving is safe, because the office is thrown away if the save fails.

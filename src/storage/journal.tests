@@ -53,9 +53,9 @@ test "a record that can't be read, or that the rules refuse, stops the replay" {
   _ = commit("data", _ => create_clerk)
   repeated = bytes.encode(Entry { at: Clock.now(), change: create_clerk })
   write_unchecked(each(repeated, copy "junk".bytes))
-  expect saved_changes() fails :unreadable(_)
-  expect commit("data", _ => :create(RegisterId("typist"), "Typist")) fails :unreadable(_)
-  expect init("data") fails :not_saved(_)
+  expect saved_changes() fails :damaged
+  expect commit("data", _ => :create(RegisterId("typist"), "Typist")) fails :damaged
+  expect init("data") fails :damaged
 }
 
 test "replay rebuilds the office that the original session held" {
@@ -132,9 +132,13 @@ fn position_of(contents: [u8], n: Int) -> Int {
   contents.find_bytes("Title {n} ") else panic("that entry was saved")
 }
 
-// Returns none if the journal is reported as damaged.
+// Returns none if the journal is reported as damaged. A tally that's damaged is `unreadable`.
 fn changes_unless_damaged() -> List<Change>? {
-  saved_changes() catch JournalError.unreadable(_) { none }
+  saved_changes() catch JournalError.damaged
+      | JournalError.lost_entries(_, _)
+      | JournalError.unreadable(_) {
+    none
+  }
 }
 
 test "damage is reported wherever an intact entry follows it" {
@@ -157,7 +161,7 @@ test "damage is reported wherever an intact entry follows it" {
 // The journal has to be reported as damaged, to a report and to a change, or else have every entry.
 fn expect_whole_or_reported() {
   found = changes_unless_damaged() else {
-    expect commit("data", _ => create_clerk) fails JournalError.unreadable(_)
+    expect commit("data", _ => create_clerk) fails :damaged | :lost_entries(_, _) | :unreadable(_)
     return
   }
 
