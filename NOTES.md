@@ -1,10 +1,7 @@
 # Notes
 
 ## Open questions about the spec
-- **Does a preference eligible still block a nonveteran after leaving the register?** One may be struck, or selected from another certificate, while a certificate that lists them is open. The spec gives one exception, an approved objection, so they still block. Otherwise a strike would be a way around the ruling. Staff can get an objection approved, or cancel the certificate and issue a new one.
-- **Do preference points get added to a score?** The spec names none, so the score that staff enter is the final one, and all categories of preference rank alike.
-- **What is the tie-breaking data?** Here it's the date of application, earliest first, and then the candidate's id.
-- **How long may a certificate stay open?** The spec sets no deadline, and a ruling can take weeks. So a certificate stays open from one run to the next, and is listed as outstanding until staff close it. Nothing closes one automatically.
+- **Should a history list a strike from below the last name, if the certificate came up short?** Say that three names are asked for, and only Ann is left because Bob, who stood below her, was struck. He would have been certified, but the history doesn't list him, as he didn't stand above its last name. The journal doesn't record how many names were asked for.
 
 ## Rules that must always hold
 1. No nonveteran is selected over a higher-standing preference eligible on the same certificate, unless an approved objection names that eligible for that certificate.
@@ -22,8 +19,11 @@
 - Ids are ASCII letters, digits and `- _ . /`. They're compared as text, so case matters and `c10` comes before `c2`.
 - A candidate's id belongs to one register, so being selected from one doesn't affect another. A certificate's id is never used twice in a journal.
 - A score is zero or more, with at most two decimal places. A name or a reason is one line that isn't blank, and invisible characters count as blank.
+- The score that staff enter is final, so no preference points are added. All categories of preference rank alike. Other ties go to the earlier date of application, and then to the id.
 - A certificate has fewer names than were asked for if the register does, and an empty register can't be certified.
 - A candidate may be on several open certificates, and can't be selected from the others after leaving the register.
+- A preference eligible who has left the register, by a strike or a selection elsewhere, still blocks a nonveteran on an open certificate. Staff can get an objection approved, or cancel the certificate and issue a new one.
+- Nothing closes a certificate automatically. It's listed as outstanding until staff close it.
 - All of a certificate's selections are recorded at once. A preference eligible who is among them isn't passed over. Choosing one preference eligible over another needs no objection.
 - To correct an entry, strike it and add it again. Anyone who was struck or selected may be added again, but while they're on an open certificate, only with the same details.
 - An objection can only name a preference eligible on an open certificate. After a denial another may be filed, but an approval is final. One that's still waiting when the certificate closes lapses.
