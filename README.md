@@ -49,7 +49,7 @@ Damage stops every command with exit code 3. So does a journal that has lost con
 
 If journal.count is missing, every command but `init` exits with 3 and changes no file. Restore a backup, or run `init`, which warns, accepts the journal as it is and starts a new count. A journal from a version that kept no count needs that once. **After a restore, a missing count means that the copy may be incomplete,** and a certificate that was closed may be open again in it.
 
-Each command replays the whole journal. With 200,000 eligibles and 10,000 certificates, one takes under a second and about 200 MB at most.
+Each command replays the whole journal. With 200,000 eligibles and 10,000 certificates, one takes under a second and about 200 MB at most, even for a history that lists 200,000 strikes. The history of a certificate that names everyone takes about 300 MB.
 
 ## What's proved
 - No certificate is closed by selecting a nonveteran over a preference eligible on it who stands higher, or has an equal or higher score, unless an objection to that eligible was approved. An approval only comes from a ruling on that eligible for that certificate, and only the `approve` command saves one.
@@ -61,7 +61,7 @@ Each command replays the whole journal. With 200,000 eligibles and 10,000 certif
 - Every change that the rules allow is accepted, including every fair selection, and no other is. src/rules/requirements.stet spells those rules out.
 - A change leaves the other eligibles, registers and certificates alone. A refused one alters nothing and isn't written.
 - A command saves at most one change, which is the one that it was asked for, and a report saves none. A change is only confirmed after the log has accepted it. After exit code 1 the log wasn't given the change, and after 3 it either wasn't given it or said that it wasn't saved. Code 4 only comes once the log has been given it.
-- No command but `init` succeeds, opens the log to write or saves a count, unless it has read journal.count.
+- No command but `init` succeeds, opens the log to write or saves a count, unless it has first loaded one from a file. That the file is this journal's count is only tested.
 - Commands only open the log and add to it. None checkpoints it, which would erase its entries.
 - Replay accepts every entry that a session saved, and gives the same register order and certificate states, provided that the log hands back the records that it was given, in order.
 
