@@ -27,6 +27,6 @@
 - All of a certificate's selections are recorded at once. A preference eligible who is among them isn't passed over. Choosing one preference eligible over another needs no objection.
 - To correct an entry, strike it and add it again. Anyone who was struck or selected may be added again, but while they're on an open certificate, only with the same details.
 - An objection can only name a preference eligible on an open certificate. After a denial another may be filed, but an approval is final. One that's still waiting when the certificate closes lapses.
-- A history begins with those strikes, in the journal's order and however old, each with the entry as it was when struck. Being put back means being added to that register with the same score, category of preference and date of application, under any name. Only a selection from that register counts.
+- A history begins with the strikes of rule 8, in the journal's order and however old, each with the entry as it was when struck. Being put back means being added to that register with the same score, category of preference and date of application, under any name. Only a selection from that register counts.
 - It then runs from the issue to the closing, with times in UTC. It includes strikes, selections elsewhere and any add, which it calls a restoration, of the certificate's names and of those whose strikes it lists. It leaves out refused commands.
 - An entry that can't be read, or that the rules refuse, stops every command as damage does.
