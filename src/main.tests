@@ -1,6 +1,6 @@
 // These tests run the real main on a simulated machine. Each command replays the journal.
 import server/scenarios { CommandResult, run_command }
-import ./sessions { events_in, expect_refusal, run, set_up_clerks }
+import ./sessions { bob_is_passed_over, events_in, expect_refusal, run, run_all, set_up_clerks }
 
 fn with_clerks(scene: fn()) {
   scenarios.run(main, autostart: false, () => {
@@ -98,8 +98,6 @@ test "a change is saved even if nobody reads its confirmation" with scenarios {
     expect run("history c1").contains("Status: open\n")
   })
 }
-
-const bob_is_passed_over = "that selects a nonveteran over a higher-standing preference eligible with no approved objection: bob"
 
 test "a selection that passes over a veteran is refused, and a fair one is recorded"
     with scenarios {
@@ -219,14 +217,6 @@ test "a history leaves out other registers, and people who aren't on the certifi
   })
 }
 
-// Runs the commands an hour apart.
-fn run_all(commands: [Str]) {
-  for command in commands {
-    _ = run(command)
-    scenarios.move_clock(1h)
-  }
-}
-
 test "a history shows who was struck to make way, and follows them until the closing"
     with scenarios {
   scenarios.run(main, autostart: false, () => {
@@ -330,6 +320,7 @@ test "no option takes text that prints as nothing" with scenarios {
       "deny c1 bob --by Hale --reason",
       "object c1 bob --reason",
       "approve c1 bob --reason Confirmed --by",
+      "decline c1 cal --reason",
       "strike clerk ann --reason",
       "cancel c1 --reason",
     ] {

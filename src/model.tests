@@ -19,6 +19,7 @@ type Step =
   | rule(Number, Who, is_approved: Bool)
   | select(Number, Who, Who?)
   | close(Number, is_returned: Bool)
+  | decline(Number, Who)
 
 data Person { exam: Exam, who: Who, details: Details }
 
@@ -46,8 +47,10 @@ data Paper {
   names: List<Person>,
   followed: List<Who>,
   events: List<Text>,
+  objected: List<Who> = [],  // in the order of the first objection to each
   pending: List<Who> = [],
   approved: List<Who> = [],
+  declined: List<Who> = [],
   closing: Text? = none,
 }
 
@@ -106,6 +109,7 @@ fn Model.perform(edit self, step: Step) -> Bool {
       edit paper = @papers[number]
       if not paper.names.any(p => p.who == who and p.details.is_veteran()) { return false }
       if paper.pending.has(who) or paper.approved.has(who) { return false }
+      _ = paper.objected.push_unique(who)
       paper.pending.push(who)
       paper.events.push("Objection to {who.name} filed: r")
     }
@@ -138,6 +142,13 @@ fn Model.perform(edit self, step: Step) -> Bool {
       if not @is_open(number) { return false }
       @close(number, if is_returned { "returned unused (r)" } else { "cancelled (r)" })
     }
+    :decline(number, who) => {
+      if not @is_open(number) { return false }
+      edit paper = @papers[number]
+      if not paper.names.any(p => p.who == who) or paper.has_declined(who) { return false }
+      paper.declined.push(who)
+      paper.events.push("Declination by {who.name}: r")
+    }
   }
 
   true
@@ -146,6 +157,17 @@ fn Model.perform(edit self, step: Step) -> Bool {
 fn Model.close(edit self, number: Number, how: Str) {
   @papers[number].closing = how
   @papers[number].events.push("Closed: {how}")
+}
+
+fn Paper.has_declined(self, who: Who) -> Bool { @declined.has(who) }
+
+fn Paper.status(self) -> Text {
+  if @closing is some(how) { return how }
+  waiting = @objected.filter(who => @pending.has(who)).map(who => who.name).join(", ")
+  declined = @names.filter(p => @has_declined(p.who)).map(p => p.who.name).join(", ")
+  "open"
+    + (if waiting == "" { "" } else { ", awaiting a ruling on {waiting}" })
+    + (if declined == "" { "" } else { "; declined by {declined}" })
 }
 
 fn Paper.follows(self, exam: Exam, who: Who) -> Bool {
@@ -181,6 +203,7 @@ fn Model.may_select(self, paper: Paper, chosen: [Who]) -> Bool {
   }
 
   chosen.all(who => @has(paper.exam, who) and paper.names.any(person => person.who == who))
+    and not chosen.any(who => paper.has_declined(who))
 }
 
 fn command_for(step: Step) -> Text {
@@ -198,6 +221,7 @@ fn command_for(step: Step) -> Text {
     :select(number, first, second) => "select {number.name} {first.name} {second?.name else ""}"
     :close(number, is_returned) =>
       "{if is_returned { "return" } else { "cancel" }} {number.name} --reason r"
+    :decline(number, who) => "decline {number.name} {who.name} --reason r"
   }
 }
 
@@ -228,10 +252,7 @@ fn expect_same_state(model: Model) {
     expect printed.starts_with("Certificate {number.name} from {paper.exam.name} ")
     expect rows_in(printed) == rows_for(paper.names)
     expect events_in(printed) == paper.events
-    expect printed.contains(
-      if paper.closing is some(how) { "Status: {how}\n" } else { "Status: open" }
-    )
-    expect printed.contains("awaiting") == (paper.closing is none and not paper.pending.is_empty())
+    expect printed.contains("Status: {paper.status()}\n")
   }
 }
 

@@ -8,6 +8,16 @@ pub fn run(command: Str) -> Text {
   outcome.stdout
 }
 
+// Runs the commands an hour apart.
+pub fn run_all(commands: [Str]) {
+  for command in commands {
+    _ = run(command)
+    scenarios.move_clock(1h)
+  }
+}
+
+pub const bob_is_passed_over = "that selects a nonveteran over a higher-standing preference eligible with no approved objection: bob"
+
 pub fn expect_refusal(command: Str, message: Str) {
   expect run_command("data {command}")
     == CommandResult { exit_code: 1, stderr: "eligibles: {message}\n" }

@@ -58,6 +58,8 @@ fn describe(
       "Objection to {candidate} filed: {reason}"
     :rule(id, candidate, ruling) if id == certificate.id =>
       "Objection to {candidate} {reports.decision(ruling)} by {ruling.official}: {ruling.reason}"
+    :decline(id, candidate, reason) if id == certificate.id =>
+      "Declination by {candidate}: {reason}"
     :close(id, outcome) if id == certificate.id => "Closed: {reports.outcome_text(outcome)}"
 
     // These say what became of those on the certificate, and of those who were struck to make way.
@@ -76,6 +78,7 @@ fn describe(
       | :issue(_)
       | :object(_, _, _)
       | :rule(_, _, _)
-      | :close(_, _) => none
+      | :close(_, _)
+      | :decline(_, _, _) => none
   }
 }

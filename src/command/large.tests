@@ -14,7 +14,7 @@ const clerk = RegisterId("clerk")
 
 // Everyone is on an open certificate, either all on one or two on each.
 type Certified = together | in_pairs
-type Work = add | restore | object | select | cancel
+type Work = add | restore | object | select | cancel | decline
 
 // Every other person is a veteran, and the scores fall.
 fn person(n: Size) -> Eligible {
@@ -43,6 +43,7 @@ fn changes_for(work: Work, certificate: Certificate) -> List<Change> {
     }
     :select => [:close(id, :selected(names.first_items(names.size / 2).map(name => name.id)))]
     :cancel => [:close(id, :cancelled("Duplicate"))]
+    :decline => names.map(name => Change.decline(id, name.id, "Busy"))
   }
 }
 

@@ -59,6 +59,7 @@ pub fn explain(refusal: Refusal) -> Text {
     :objection_is_pending(id) => "an objection to {id} is already waiting for a ruling"
     :objection_is_approved(id) => "an objection to {id} has already been approved"
     :no_pending_objection(id) => "no objection to {id} is waiting for a ruling"
+    :has_declined(id) => "{id} has declined the certificate"
     :selected_twice(id) => "{id} is named twice"
     :passes_over(ids) => "that selects a nonveteran over a higher-standing preference eligible with no approved objection: {reports.id_list(ids)}"
   }

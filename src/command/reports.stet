@@ -20,6 +20,7 @@ pub fn confirmation(change: Change) -> Text {
     :rule(id, candidate, ruling) =>
       "The objection to {candidate} on certificate {id} is {decision(ruling)}.\n"
     :close(id, outcome) => "Closed certificate {id}: {outcome_text(outcome)}\n"
+    :decline(id, candidate, _) => "Recorded that {candidate} declined certificate {id}.\n"
   }
 }
 
@@ -66,8 +67,17 @@ pub fn certificates(office: Office, entries: [Entry], only_open: Bool) -> Text {
 // `id` has to be that of a certificate that was issued.
 pub fn status(office: Office, id: CertificateId) -> Text {
   if office.closed.get(id) is some(closed) { return outcome_text(closed.outcome) }
-  waiting = office.open[id].objections.filter((_, objection) => objection == :pending).keys()
-  if waiting.is_empty() { "open" } else { "open, awaiting a ruling on {id_list(waiting)}" }
+  outstanding = office.open[id]
+  waiting = outstanding.objections.filter((_, objection) => objection == :pending).keys()
+  declined = outstanding.certificate.names.filter(name => outstanding.declined.has(name.id))
+
+  var text = "open"
+  if not waiting.is_empty() { text.add(", awaiting a ruling on {id_list(waiting)}") }
+  if not declined.is_empty() {
+    text.add("; declined by {id_list(declined.map(name => name.id))}")
+  }
+
+  text
 }
 
 // `names` are in rank order.

@@ -26,6 +26,7 @@ pub type ObjectionStatus = pending | approved | denied
 pub unique type OpenCertificate {
   pub readonly certificate: Certificate,
   pub readonly objections: Objections,
+  pub readonly declined: Set<CandidateId>,  // those whose declinations stand
   pub readonly names_by_id: Map<CandidateId, Eligible>,
 } must finish
   claim every name in @certificate.names { @names_by_id.has(name.id) }
@@ -72,7 +73,7 @@ pub fn OpenCertificate.find(self, id: CandidateId) -> read Eligible fails Refusa
 
 internal fn OpenCertificate.new(certificate: Certificate) -> OpenCertificate {
   names_by_id = Map.of(certificate.names, name => (name.id, name))
-  OpenCertificate { certificate, objections: Map(), names_by_id }
+  OpenCertificate { certificate, objections: Map(), declined: Set(), names_by_id }
 }
 
 // A manager may object again after a denial, as when there's new evidence.
@@ -90,8 +91,14 @@ internal fn OpenCertificate.rule(edit self, candidate: CandidateId, ruling: Ruli
   @objections[candidate] = if ruling.is_approved { :approved } else { :denied }
 }
 
-// Returns the preference eligibles whom this selection would wrongly pass over. One who has left
-// the register still counts, or a strike would be a way around the rule.
+internal fn OpenCertificate.decline(edit self, candidate: CandidateId) {
+  if not @names_by_id.has(candidate) { fail Refusal.not_on_certificate(candidate) }
+  if @declined.has(candidate) { fail Refusal.has_declined(candidate) }
+  @declined.add(candidate)
+}
+
+// Returns the preference eligibles whom this selection would wrongly pass over. One who has
+// declined or left the register still counts, or that would be a way around the rule.
 pub fn OpenCertificate.passed_over(self, chosen: [CandidateId]) -> List<Eligible> {
   claim result.is_empty() == is_fair(@certificate.names, @objections, chosen)
 
@@ -112,6 +119,7 @@ pub fn OpenCertificate.passed_over(self, chosen: [CandidateId]) -> List<Eligible
 internal fn OpenCertificate.close(take self, outcome: Outcome) -> ClosedCertificate {
   proved require if outcome is :selected(chosen) {
     is_fair(@certificate.names, @objections, chosen)
+      and every candidate in chosen { not @declined.has(candidate) }
   }
 
   OpenCertificate { certificate, objections, .. } = take self

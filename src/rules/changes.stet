@@ -14,6 +14,7 @@ pub type Change =
   | object(certificate: CertificateId, candidate: CandidateId, reason: Line)
   | rule(certificate: CertificateId, candidate: CandidateId, ruling: Ruling)
   | close(certificate: CertificateId, outcome: Outcome)
+  | decline(certificate: CertificateId, candidate: CandidateId, reason: Line)
 
 pub type Refusal =
   | no_such_register(RegisterId)
@@ -30,5 +31,6 @@ pub type Refusal =
   | objection_is_pending(CandidateId)
   | objection_is_approved(CandidateId)
   | no_pending_objection(CandidateId)
+  | has_declined(CandidateId)
   | selected_twice(CandidateId)
   | passes_over(List<CandidateId>)

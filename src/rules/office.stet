@@ -33,6 +33,12 @@ pub type Office {
     @objection(id, candidate) == past.objection(@changes, id, candidate)
   }
 
+  claim every id, outstanding in @open {
+    every candidate: CandidateId {
+      outstanding.declined.has(candidate) == (past.declination(@changes, id, candidate) is not none)
+    }
+  }
+
   claim every id, _ in @open { not @closed.has(id) }
   claim every _, outstanding in @open { @registers.has(outstanding.certificate.register) }
 
@@ -146,6 +152,11 @@ pub fn Office.apply(edit self, change: Change) fails Refusal {
     }
   }
 
+  // Nobody is selected while their declination stands.
+  claim if succeeds and change is :close(id, :selected(chosen)) {
+    every candidate in chosen { past.declination(old @changes, id, candidate) is none }
+  }
+
   // A change leaves the other registers alone, and the other eligibles on its own.
   claim every id: RegisterId {
     (old self).register_changed_by(change) == id
@@ -181,6 +192,7 @@ pub fn Office.apply(edit self, change: Change) fails Refusal {
     :object(id, candidate, reason) => @object(id, candidate, reason)
     :rule(id, candidate, ruling) => @rule(id, candidate, ruling)
     :close(id, outcome) => @close(id, outcome)
+    :decline(id, candidate, reason) => @decline(id, candidate, reason)
   }
 }
 
@@ -249,6 +261,12 @@ fn Office.rule(edit self, id: CertificateId, candidate: CandidateId, ruling: Rul
   @changes = proof_only(@changes + [Change.rule(id, candidate, ruling)])
 }
 
+fn Office.decline(edit self, id: CertificateId, candidate: CandidateId, reason: Line) {
+  @check_open(id)
+  @open[id].decline(candidate)
+  @changes = proof_only(@changes + [Change.decline(id, candidate, reason)])
+}
+
 fn Office.close(edit self, id: CertificateId, outcome: Outcome) {
   claim succeeds == (old self).allows(:close(id, outcome))
   claim if succeeds { @changes == old @changes + [Change.close(id, outcome)] }
@@ -300,10 +318,12 @@ fn Office.check_selection(self, id: CertificateId, chosen: [CandidateId]) {
     invariant every at, earlier in chosen[..index] {
       outstanding.names_by_id.has(earlier)
         and register.eligibles.has(earlier)
+        and not outstanding.declined.has(earlier)
         and not chosen[..at].has(earlier)
     }
 
     if not register.lists(outstanding.find(candidate)) { fail Refusal.not_on_register(candidate) }
+    if outstanding.declined.has(candidate) { fail Refusal.has_declined(candidate) }
     if seen.has(candidate) { fail Refusal.selected_twice(candidate) }
     seen.add(candidate)
   }

@@ -55,6 +55,17 @@ internal spec fn objection(
   }
 }
 
+// Returns the position of the change that recorded this candidate's declination, if one stands.
+internal spec fn declination(changes: [Change], id: CertificateId, candidate: CandidateId) -> Int? {
+  last = changes.last() else return none
+  earlier = changes[..changes.size - 1]
+  match last {
+    :decline(on, who, _) if on == id and who == candidate => earlier.size
+    :issue(certificate) if certificate.id == id => none
+    else => declination(earlier, id, candidate)
+  }
+}
+
 internal spec fn outcome(changes: [Change], id: CertificateId) -> Outcome? {
   last = changes.last() else return none
   match last {

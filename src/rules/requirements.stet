@@ -55,6 +55,9 @@ pub spec fn Office.allows(self, change: Change) -> Bool {
     :rule(id, candidate, _) => @open.has(id) and @open[id].objections.get(candidate) == :pending
     :close(id, :selected(chosen)) => @open.has(id) and @allows_selection(@open[id], chosen)
     :close(id, :returned(_) | :cancelled(_)) => @open.has(id)
+    :decline(id, candidate, _) => @open.has(id)
+      and @open[id].certificate.names.any(name => name.id == candidate)
+      and not @open[id].declined.has(candidate)
   }
 }
 
@@ -62,6 +65,7 @@ spec fn Office.allows_selection(self, from: OpenCertificate, chosen: [CandidateI
   is_fair(from.certificate.names, from.objections, chosen) and every index, candidate in chosen {
     from.certificate.names.any(name => name.id == candidate)
       and @listing(from.certificate.register, candidate) is not none
+      and not from.declined.has(candidate)
       and not chosen[..index].has(candidate)
   }
 }
@@ -70,14 +74,14 @@ spec fn Office.register_changed_by(self, change: Change) -> RegisterId? {
   match change {
     :create(id, _) | :add(id, _) | :strike(id, _, _) => id
     :close(id, :selected(_)) if @open.has(id) => @open[id].certificate.register
-    :issue(_) | :object(_, _, _) | :rule(_, _, _) | :close(_, _) => none
+    :issue(_) | :object(_, _, _) | :rule(_, _, _) | :close(_, _) | :decline(_, _, _) => none
   }
 }
 
 spec fn certificate_changed_by(change: Change) -> CertificateId? {
   match change {
     :issue(issued) => issued.id
-    :object(id, _, _) | :rule(id, _, _) | :close(id, _) => id
+    :object(id, _, _) | :rule(id, _, _) | :close(id, _) | :decline(id, _, _) => id
     :create(_, _) | :add(_, _) | :strike(_, _, _) => none
   }
 }
@@ -88,7 +92,12 @@ spec fn moves(change: Change, candidate: CandidateId) -> Bool {
     :add(_, eligible) => eligible.id == candidate
     :strike(_, struck, _) => struck == candidate
     :close(_, :selected(chosen)) => chosen.has(candidate)
-    :create(_, _) | :issue(_) | :object(_, _, _) | :rule(_, _, _) | :close(_, _) => false
+    :create(_, _)
+      | :issue(_)
+      | :object(_, _, _)
+      | :rule(_, _, _)
+      | :close(_, _)
+      | :decline(_, _, _) => false
   }
 }
 
@@ -112,6 +121,7 @@ pub proof fn same_changes_give_the_same_office(a: Office, b: Office) {
     a.objection(id, candidate) == b.objection(id, candidate)
   }
 
+  claim every id, outstanding in a.open { outstanding.declined == b.open[id].declined }
   claim every change: Change { a.allows(change) == b.allows(change) }
 
   prove every id: RegisterId, candidate: CandidateId {
