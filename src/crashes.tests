@@ -35,6 +35,13 @@ test "whatever fails, a change is made wholly or not at all" with scenarios {
   with_two_certificates(() => check_all_or_nothing(write.arguments, reads: state))
 }
 
+test "whatever fails, a declination is withdrawn wholly or not at all" with scenarios {
+  with_two_certificates(() => {
+    _ = run("decline c1 ann --reason Busy")
+    check_all_or_nothing("data reconsider c1 ann --reason Free", reads: state)
+  })
+}
+
 test "whatever fails, init can be run again" with scenarios {
   scenarios.run(main.main, autostart: false, () => check_all_or_nothing("data init", reads: [
     "data registers",
@@ -217,6 +224,7 @@ test "with no tally, every command but init is refused and changes no file" with
   harm = each(Harm.all)
   others: List<Text> = [
     "data deny c2 bob --by Hale --reason Unproved",
+    "data reconsider c1 ann --reason Free",
     "data return c1 --reason Unfunded",
     "data history no-such-certificate",
     "data strike no-such-register ann --reason Moved",

@@ -73,3 +73,39 @@ test "an open certificate's status says who has declined, in rank order" with sc
     expect run("history c2").contains("Status: open; declined by zoe, ann\n")
   })
 }
+
+test "once a declination is withdrawn, the candidate may decline again or be selected"
+    with scenarios {
+  with_certificate(() => {
+    _ = run("decline c1 bob --reason 'No reply'")
+    expect run("reconsider c1 bob --reason 'Replied late'")
+      == "Withdrew the declination by bob on certificate c1.\n"
+    expect run("history c1").contains("Status: open\n")
+
+    _ = run("decline c1 bob --reason 'Took another job'")
+    expect_refusal("select c1 bob", "bob has declined the certificate")
+    run_all(["reconsider c1 bob --reason 'It fell through'", "select c1 bob"])
+    expect events_in(run("history c1")) == [
+      "Issued to Gray",
+      "Declination by bob: No reply",
+      "Declination by bob withdrawn: Replied late",
+      "Declination by bob: Took another job",
+      "Declination by bob withdrawn: It fell through",
+      "Closed: selected bob",
+    ]
+  })
+}
+
+test "only a declination that stands on that open certificate can be withdrawn" with scenarios {
+  with_certificate(() => {
+    run_all(["issue clerk c2 --to Moss", "decline c1 ann --reason Busy"])
+    expect_refusal("reconsider c3 ann --reason Free", "there's no certificate c3")
+    expect_refusal(
+      "reconsider c2 ann --reason Free",
+      "no declination by ann stands on the certificate",
+    )
+
+    _ = run("cancel c1 --reason Duplicate")
+    expect_refusal("reconsider c1 ann --reason Free", "certificate c1 is closed")
+  })
+}

@@ -321,6 +321,7 @@ test "no option takes text that prints as nothing" with scenarios {
       "object c1 bob --reason",
       "approve c1 bob --reason Confirmed --by",
       "decline c1 cal --reason",
+      "reconsider c1 cal --reason",
       "strike clerk ann --reason",
       "cancel c1 --reason",
     ] {

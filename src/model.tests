@@ -20,6 +20,7 @@ type Step =
   | select(Number, Who, Who?)
   | close(Number, is_returned: Bool)
   | decline(Number, Who)
+  | reconsider(Number, Who)
 
 data Person { exam: Exam, who: Who, details: Details }
 
@@ -149,6 +150,11 @@ fn Model.perform(edit self, step: Step) -> Bool {
       paper.declined.push(who)
       paper.events.push("Declination by {who.name}: r")
     }
+    :reconsider(number, who) => {
+      if not @is_open(number) or not @papers[number].has_declined(who) { return false }
+      @papers[number].declined.retain(other => other != who)
+      @papers[number].events.push("Declination by {who.name} withdrawn: r")
+    }
   }
 
   true
@@ -222,6 +228,7 @@ fn command_for(step: Step) -> Text {
     :close(number, is_returned) =>
       "{if is_returned { "return" } else { "cancel" }} {number.name} --reason r"
     :decline(number, who) => "decline {number.name} {who.name} --reason r"
+    :reconsider(number, who) => "reconsider {number.name} {who.name} --reason r"
   }
 }
 

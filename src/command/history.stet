@@ -60,6 +60,8 @@ fn describe(
       "Objection to {candidate} {reports.decision(ruling)} by {ruling.official}: {ruling.reason}"
     :decline(id, candidate, reason) if id == certificate.id =>
       "Declination by {candidate}: {reason}"
+    :reconsider(id, candidate, reason) if id == certificate.id =>
+      "Declination by {candidate} withdrawn: {reason}"
     :close(id, outcome) if id == certificate.id => "Closed: {reports.outcome_text(outcome)}"
 
     // These say what became of those on the certificate, and of those who were struck to make way.
@@ -79,6 +81,7 @@ fn describe(
       | :object(_, _, _)
       | :rule(_, _, _)
       | :close(_, _)
-      | :decline(_, _, _) => none
+      | :decline(_, _, _)
+      | :reconsider(_, _, _) => none
   }
 }

@@ -44,6 +44,7 @@ fn changes_for(work: Work, certificate: Certificate) -> List<Change> {
     :select => [:close(id, :selected(names.first_items(names.size / 2).map(name => name.id)))]
     :cancel => [:close(id, :cancelled("Duplicate"))]
     :decline => names.map(name => Change.decline(id, name.id, "Busy"))
+      + names.map(name => Change.reconsider(id, name.id, "Free"))
   }
 }
 

@@ -24,6 +24,7 @@ pub type Command =
   | approve(certificate: CertificateId, candidate: CandidateId, Rule)  // rule for an objection
   | deny(certificate: CertificateId, candidate: CandidateId, Rule)  // rule against an objection
   | decline(certificate: CertificateId, candidate: CandidateId, Why)  // record a declination
+  | reconsider(certificate: CertificateId, candidate: CandidateId, Why)  // withdraw a declination
   | select(certificate: CertificateId, candidates: Selections)  // close a certificate by hiring
   | return_unused(certificate: CertificateId, Why)  // close a certificate that wasn't used
   | cancel(certificate: CertificateId, Why)  // close a certificate by withdrawing it

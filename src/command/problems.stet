@@ -60,6 +60,7 @@ pub fn explain(refusal: Refusal) -> Text {
     :objection_is_approved(id) => "an objection to {id} has already been approved"
     :no_pending_objection(id) => "no objection to {id} is waiting for a ruling"
     :has_declined(id) => "{id} has declined the certificate"
+    :no_declination(id) => "no declination by {id} stands on the certificate"
     :selected_twice(id) => "{id} is named twice"
     :passes_over(ids) => "that selects a nonveteran over a higher-standing preference eligible with no approved objection: {reports.id_list(ids)}"
   }

@@ -21,6 +21,8 @@ pub fn confirmation(change: Change) -> Text {
       "The objection to {candidate} on certificate {id} is {decision(ruling)}.\n"
     :close(id, outcome) => "Closed certificate {id}: {outcome_text(outcome)}\n"
     :decline(id, candidate, _) => "Recorded that {candidate} declined certificate {id}.\n"
+    :reconsider(id, candidate, _) =>
+      "Withdrew the declination by {candidate} on certificate {id}.\n"
   }
 }
 

@@ -72,6 +72,7 @@ spec fn asks_for(command: Command, office: Office, change: Change) -> Bool {
     :close(id, :returned(reason)) => command == :return_unused(id, Why { reason })
     :close(id, :cancelled(reason)) => command == :cancel(id, Why { reason })
     :decline(id, candidate, reason) => command == :decline(id, candidate, Why { reason })
+    :reconsider(id, candidate, reason) => command == :reconsider(id, candidate, Why { reason })
   }
 }
 
@@ -123,6 +124,7 @@ fn perform(folder: Path, command: Command) -> Text {
     :approve(id, candidate, rule) => save(folder, :rule(id, candidate, ruling(rule, true)))
     :deny(id, candidate, rule) => save(folder, :rule(id, candidate, ruling(rule, false)))
     :decline(id, candidate, why) => save(folder, :decline(id, candidate, why.reason))
+    :reconsider(id, candidate, why) => save(folder, :reconsider(id, candidate, why.reason))
     :select(id, chosen) => save(folder, :close(id, :selected(chosen)))
     :return_unused(id, why) => save(folder, :close(id, :returned(why.reason)))
     :cancel(id, why) => save(folder, :close(id, :cancelled(why.reason)))

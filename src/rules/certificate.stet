@@ -97,6 +97,11 @@ internal fn OpenCertificate.decline(edit self, candidate: CandidateId) {
   @declined.add(candidate)
 }
 
+internal fn OpenCertificate.reconsider(edit self, candidate: CandidateId) {
+  if not @declined.has(candidate) { fail Refusal.no_declination(candidate) }
+  @declined.swap_remove(candidate)
+}
+
 // Returns the preference eligibles whom this selection would wrongly pass over. One who has
 // declined or left the register still counts, or that would be a way around the rule.
 pub fn OpenCertificate.passed_over(self, chosen: [CandidateId]) -> List<Eligible> {

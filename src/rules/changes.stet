@@ -15,6 +15,7 @@ pub type Change =
   | rule(certificate: CertificateId, candidate: CandidateId, ruling: Ruling)
   | close(certificate: CertificateId, outcome: Outcome)
   | decline(certificate: CertificateId, candidate: CandidateId, reason: Line)
+  | reconsider(certificate: CertificateId, candidate: CandidateId, reason: Line)
 
 pub type Refusal =
   | no_such_register(RegisterId)
@@ -32,5 +33,6 @@ pub type Refusal =
   | objection_is_approved(CandidateId)
   | no_pending_objection(CandidateId)
   | has_declined(CandidateId)
+  | no_declination(CandidateId)
   | selected_twice(CandidateId)
   | passes_over(List<CandidateId>)

@@ -193,6 +193,7 @@ pub fn Office.apply(edit self, change: Change) fails Refusal {
     :rule(id, candidate, ruling) => @rule(id, candidate, ruling)
     :close(id, outcome) => @close(id, outcome)
     :decline(id, candidate, reason) => @decline(id, candidate, reason)
+    :reconsider(id, candidate, reason) => @reconsider(id, candidate, reason)
   }
 }
 
@@ -265,6 +266,12 @@ fn Office.decline(edit self, id: CertificateId, candidate: CandidateId, reason: 
   @check_open(id)
   @open[id].decline(candidate)
   @changes = proof_only(@changes + [Change.decline(id, candidate, reason)])
+}
+
+fn Office.reconsider(edit self, id: CertificateId, candidate: CandidateId, reason: Line) {
+  @check_open(id)
+  @open[id].reconsider(candidate)
+  @changes = proof_only(@changes + [Change.reconsider(id, candidate, reason)])
 }
 
 fn Office.close(edit self, id: CertificateId, outcome: Outcome) {

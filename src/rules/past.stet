@@ -61,6 +61,7 @@ internal spec fn declination(changes: [Change], id: CertificateId, candidate: Ca
   earlier = changes[..changes.size - 1]
   match last {
     :decline(on, who, _) if on == id and who == candidate => earlier.size
+    :reconsider(on, who, _) if on == id and who == candidate => none
     :issue(certificate) if certificate.id == id => none
     else => declination(earlier, id, candidate)
   }

@@ -58,6 +58,7 @@ pub spec fn Office.allows(self, change: Change) -> Bool {
     :decline(id, candidate, _) => @open.has(id)
       and @open[id].certificate.names.any(name => name.id == candidate)
       and not @open[id].declined.has(candidate)
+    :reconsider(id, candidate, _) => @open.has(id) and @open[id].declined.has(candidate)
   }
 }
 
@@ -74,14 +75,23 @@ spec fn Office.register_changed_by(self, change: Change) -> RegisterId? {
   match change {
     :create(id, _) | :add(id, _) | :strike(id, _, _) => id
     :close(id, :selected(_)) if @open.has(id) => @open[id].certificate.register
-    :issue(_) | :object(_, _, _) | :rule(_, _, _) | :close(_, _) | :decline(_, _, _) => none
+    :issue(_)
+      | :object(_, _, _)
+      | :rule(_, _, _)
+      | :close(_, _)
+      | :decline(_, _, _)
+      | :reconsider(_, _, _) => none
   }
 }
 
 spec fn certificate_changed_by(change: Change) -> CertificateId? {
   match change {
     :issue(issued) => issued.id
-    :object(id, _, _) | :rule(id, _, _) | :close(id, _) | :decline(id, _, _) => id
+    :object(id, _, _)
+      | :rule(id, _, _)
+      | :close(id, _)
+      | :decline(id, _, _)
+      | :reconsider(id, _, _) => id
     :create(_, _) | :add(_, _) | :strike(_, _, _) => none
   }
 }
@@ -97,7 +107,8 @@ spec fn moves(change: Change, candidate: CandidateId) -> Bool {
       | :object(_, _, _)
       | :rule(_, _, _)
       | :close(_, _)
-      | :decline(_, _, _) => false
+      | :decline(_, _, _)
+      | :reconsider(_, _, _) => false
   }
 }
 
