@@ -272,6 +272,27 @@ test "a history shows a strike if the candidate came back without the preference
   })
 }
 
+test "a history shows strikes from below the last name only if the certificate came up short"
+    with scenarios {
+  with_clerks(() => {
+    run_all([
+      "strike clerk dee --reason Moved",
+      "strike clerk cal --reason 'In error'",
+      "add clerk cal --name 'Cal Cho' --score 90 --applied 2026-11-02",
+      "issue clerk full --to Gray --names 3",
+      "issue clerk short --to Gray --names 4",
+      "add clerk dee --name 'Dee Day' --score 80.5 --applied 2026-11-01",
+    ])
+
+    expect events_in(run("history full")) == ["Issued to Gray"]
+    expect events_in(run("history short")) == [
+      "Before the issue, struck dee (Dee Day, 80.50, no preference, applied 2026-11-01): Moved",
+      "Issued to Gray",
+      "Restored dee to the register",
+    ]
+  })
+}
+
 test "an objection is only awaited until it's ruled on" with scenarios {
   with_clerks(() => {
     _ = run("issue clerk c1 --to Gray")

@@ -96,8 +96,10 @@ fn Model.perform(edit self, step: Step) -> Bool {
     :issue(exam, number, count) => {
       if @papers.has(number) or @ranked(exam).is_empty() { return false }
       names = copy @ranked(exam).first_items(count)
-      above =
-        @struck.filter(was => was.exam == exam and was.place() < names[names.size - 1].place())
+      above = @struck.filter(was => {
+        was.exam == exam and (names.size < count or was.place() < names[names.size - 1].place())
+      })
+
       @papers[number] = Paper {
         exam,
         names,

@@ -20,9 +20,8 @@ pub fn report(office: Office, entries: [Entry], id: CertificateId) -> Text {
   issued = entries.find_where(entry => entry.change is :issue(each) and each.id == id)
     else panic("the office was built from these entries")
 
-  last = certificate.names.last() else panic("an empty register can't be certified")
   var followed = Set.of(certificate.names.map(name => (certificate.register, name.id)))
-  for strike in strikes.before_issue(office, entries[..issued], certificate.register, last) {
+  for strike in strikes.before_issue(office, entries[..issued], certificate) {
     text.add(line(entries[strike.position].at, describe_strike(strike)))
     followed.add((certificate.register, strike.eligible.id))
   }

@@ -56,6 +56,7 @@ spec fn asks_for(command: Command, office: Office, change: Change) -> Bool {
     :strike(register, candidate, reason) => command == :strike(register, candidate, Why { reason })
     :issue(issued) => command is :issue(register, id, given)
       and (register, id, given.manager) == (issued.register, issued.id, issued.manager)
+      and issued.asked_for == given.names
       and office.registers.has(register)
       and issued.names.size == min(given.names, office.registers[register].eligibles.size)
     :object(id, candidate, reason) => command == :object(id, candidate, Why { reason })

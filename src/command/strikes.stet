@@ -1,5 +1,6 @@
-// The strikes that shaped a certificate, by taking someone from a place above its last name.
+// The strikes that shaped a certificate, by taking someone from a place that it would have reached.
 import time
+import rules/certificate { Certificate }
 import rules/fields { CandidateId, Line, RegisterId, Score }
 import rules/office { Office }
 import rules/ranking { Eligible, Preference }
@@ -20,29 +21,34 @@ fn terms(eligible: Eligible) -> Terms {
   }
 }
 
+// Returns whether someone with this entry would have been on the certificate.
+fn would_reach(certificate: Certificate, eligible: Eligible) -> Bool {
+  claim result
+    == ((certificate.asked_for is some(count) and count > certificate.names.size)
+      or eligible.outranks(certificate.names[certificate.names.size - 1]))
+
+  if certificate.is_short() { return true }
+  eligible.outranks(certificate.names.last() else panic("an empty register can't be certified"))
+}
+
 // Returns the strikes that a history has to list. `entries` are those before the certificate's
-// issue, and `last` is its last name.
-pub fn before_issue(
-  office: Office,
-  entries: [Entry],
-  register: RegisterId,
-  last: Eligible,
-) -> List<Strike> {
+// issue.
+pub fn before_issue(office: Office, entries: [Entry], certificate: Certificate) -> List<Strike> {
   claim every strike: Strike {
     result.has(strike)
-      == (took_off(entries, register, strike)
-        and strike.eligible.outranks(last)
+      == (took_off(entries, certificate.register, strike)
+        and would_reach(certificate, strike.eligible)
         and every later in strike.position + 1..entries.size {
-          not puts_back(entries[later], register, strike.eligible)
-            and not selects(office, entries[later], register, strike.eligible.id)
+          not puts_back(entries[later], certificate.register, strike.eligible)
+            and not selects(office, entries[later], certificate.register, strike.eligible.id)
         })
   }
 
   claim is_oldest_first(result)
 
-  var strikes = from_above(entries, register, last)
-  added = last_added(entries, register, last)
-  selected = last_selected(office, entries, register)
+  var strikes = from_above(entries, certificate)
+  added = last_added(entries, certificate)
+  selected = last_selected(office, entries, certificate.register)
   strikes.retain(strike => {
     not is_after(added.get(terms(strike.eligible)), strike)
       and not is_after(selected.get(strike.eligible.id), strike)
@@ -56,46 +62,54 @@ fn is_after(position: Size?, strike: Strike) -> Bool {
 }
 
 // A strike's entry has only an id, so the details come from that candidate's latest add.
-fn from_above(entries: [Entry], register: RegisterId, last: Eligible) -> List<Strike> {
+fn from_above(entries: [Entry], certificate: Certificate) -> List<Strike> {
   claim every strike: Strike {
-    result.has(strike) == (took_off(entries, register, strike) and strike.eligible.outranks(last))
+    result.has(strike)
+      == (took_off(entries, certificate.register, strike)
+        and would_reach(certificate, strike.eligible))
   }
 
   claim is_oldest_first(result)
 
   var latest = Map<CandidateId, read Eligible>(), strikes = List<Strike>()
   for position, entry in entries {
-    invariant every id: CandidateId { latest.get(id) == details(entries[..position], register, id) }
+    invariant every id: CandidateId {
+      latest.get(id) == details(entries[..position], certificate.register, id)
+    }
+
     invariant every strike: Strike {
       strikes.has(strike)
         == (strike.position < position
-          and took_off(entries, register, strike)
-          and strike.eligible.outranks(last))
+          and took_off(entries, certificate.register, strike)
+          and would_reach(certificate, strike.eligible))
     }
 
     invariant is_oldest_first(strikes)
 
-    if entry.change is :add(to, eligible) and to == register { latest[eligible.id] = eligible }
-    if entry.change is :strike(from, candidate, reason) and from == register {
+    if entry.change is :add(to, eligible) and to == certificate.register {
+      latest[eligible.id] = eligible
+    }
+
+    if entry.change is :strike(from, candidate, reason) and from == certificate.register {
       eligible = latest.get(candidate) else panic("only someone who was added can be struck")
-      if eligible.outranks(last) { strikes.push(Strike { position, eligible, reason }) }
+      if would_reach(certificate, eligible) { strikes.push(Strike { position, eligible, reason }) }
     }
   }
 
   strikes
 }
 
-// Returns the position of the last add on each set of terms that stands above `last`.
-fn last_added(entries: [Entry], register: RegisterId, last: Eligible) -> Map<Terms, Size> {
+// Returns the position of the last add on each set of terms that the certificate would reach.
+fn last_added(entries: [Entry], certificate: Certificate) -> Map<Terms, Size> {
   claim every was: Eligible {
     if result.get(terms(was)) is some(at) {
-      at < entries.size and puts_back(entries[at], register, was)
+      at < entries.size and puts_back(entries[at], certificate.register, was)
     }
   }
 
   claim every at, entry in entries {
     every was: Eligible {
-      if was.outranks(last) and puts_back(entry, register, was) {
+      if would_reach(certificate, was) and puts_back(entry, certificate.register, was) {
         result.get(terms(was)) is some(latest) and latest >= at
       }
     }
@@ -103,7 +117,9 @@ fn last_added(entries: [Entry], register: RegisterId, last: Eligible) -> Map<Ter
 
   var positions = Map<Terms, Size>()
   for position, entry in entries {
-    if entry.change is :add(to, eligible) and to == register and eligible.outranks(last) {
+    if entry.change is :add(to, eligible)
+        and to == certificate.register
+        and would_reach(certificate, eligible) {
       positions[terms(eligible)] = position
     }
   }

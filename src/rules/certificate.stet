@@ -11,7 +11,11 @@ pub data Certificate {
   register: RegisterId,
   manager: Line,
   names: List<Eligible>,
+  asked_for: Size? = none,  // how many names. Earlier versions didn't record this.
 }
+
+// Returns whether the certificate is known to have fewer names than were asked for.
+pub fn Certificate.is_short(self) -> Bool { @asked_for is some(count) and @names.size < count }
 
 pub type Selections = List<CandidateId> where it.size > 0, "needs at least one candidate"
 pub type Outcome = selected(Selections) | returned(reason: Line) | cancelled(reason: Line)

@@ -119,7 +119,7 @@ pub fn Office.draft(
     result.register == register and result.names == @registers[register].top(count)
   }
 
-  Certificate { id, register, manager, names: @register(register).top(count) }
+  Certificate { id, register, manager, names: @register(register).top(count), asked_for: count }
 }
 
 pub fn Office.apply(edit self, change: Change) fails Refusal {

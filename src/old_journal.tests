@@ -1,0 +1,60 @@
+// A journal from the last version that had no declinations, and didn't record how many names were
+// asked for.
+import codec
+import server/scenarios { write_file }
+import ./main
+import ./sessions { events_in, run, run_all }
+
+// It added Ann, Bob (a veteran) and Cal to the register clerk, struck Cal, and then ran
+// `issue clerk c1 --to Gray --names 5`.
+const log_in_hex: List<Text> = [
+  "0a323138343231333439362031200a0a323834353030343138312031352082ad4220731ea7e26ce47b6406c2e67f",
+  "45636c65726b48436c65726b2049490a0a333938323534363334312036322082ad4220731ee5f66ce47b6406c24d",
+  "2945636c65726b85df30ba42d85d968450e147416e6e20417368191c2543616e6ee01919510a0a33383936383231",
+  "343632203133302082ad4220731ee3086de47b6406c24d2945636c65726b85df30ba42d85d968450e147426f6220",
+  "42617919282343626f62c0af3e1918510a0a31353635353638363039203230312082ad4220731e8c1d6de47b6406",
+  "c24d2945636c65726b85df30ba42d85d968450e14743616c2043686f1928234363616ce01917510a0a3235343231",
+  "3936313539203237302082ad4220731e89306de47b6406c3fbbb8a45636c65726b4363616c454d6f7665640a0a36",
+  "3237383735353030203332302082ad4220731e80426de47b6406c10d9e84a85cd85d6a97dbbc45636c65726b4263",
+  "31a205df30ba42d85d968450e147416e6e20417368191c2543616e6ee019195147426f622042617919282343626f",
+  "62c0af3e19185144477261790a0a32383534313733353531203d3432370a",
+]
+
+fn with_old_journal(scene: fn()) {
+  scenarios.run(main.main, autostart: false, () => {
+    var log = codec.from_hex(log_in_hex.join("")) else panic("that's hex")
+    log.grow_to(4096, 0)
+    write_file("data/journal.0", log)
+    write_file("data/journal.1", "\n{"-".repeat(62)}\n")
+    write_file("data/journal.count", "6\n")
+    scene()
+  })
+}
+
+test "an old certificate's history stays as it was, though it came up short" with scenarios {
+  with_old_journal(() => {
+    expect run("history c1") == """
+      Certificate c1 from clerk (Clerk II)
+      Status: open
+
+      Rank  Id   Score  Preference  Applied     Name
+         1  ann  95.00  -           2026-11-04  Ann Ash
+         2  bob  90.00  CP          2026-11-03  Bob Bay
+
+      2027-01-07 14:45:36 UTC  Issued to Gray
+
+      """
+  })
+}
+
+test "an old certificate can be declined, and that can be withdrawn" with scenarios {
+  with_old_journal(() => {
+    run_all(["decline c1 ann --reason Busy", "reconsider c1 ann --reason Free", "select c1 ann"])
+    expect events_in(run("history c1")) == [
+      "Issued to Gray",
+      "Declination by ann: Busy",
+      "Declination by ann withdrawn: Free",
+      "Closed: selected ann",
+    ]
+  })
+}
