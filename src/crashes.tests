@@ -28,6 +28,7 @@ table Write | arguments: Str {
   select    | "data select c1 ann bob"
   cancel    | "data cancel c2 --reason Duplicate"
   decline   | "data decline c1 ann --reason Busy"
+  reissue   | "data reissue c2 c3"
 }
 
 test "whatever fails, a change is made wholly or not at all" with scenarios {
@@ -78,6 +79,8 @@ test "two commands at once act as if one ran after the other" with scenarios {
     ("data select c1 ann", "data select c2 ann"),
     ("data select c1 ann", "data cancel c1 --reason Duplicate"),
     ("data select c1 ann", "data decline c1 ann --reason Busy"),
+    ("data reissue c1 c3", "data decline c1 ann --reason Busy"),
+    ("data reissue c1 c3", "data reissue c1 c4"),
     ("data select c2 cal", "data approve c2 bob --by Hale --reason Confirmed"),
     ("data issue clerk c3 --to Gray", "data strike clerk ann --reason Moved"),
     ("data select c1 ann", "data list clerk"),

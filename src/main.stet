@@ -13,7 +13,18 @@ import storage/tally
 claim before journal.apply_and_save(office, _, change) {
   if change is :issue(issued) {
     office.registers.has(issued.register)
-      and office.registers[issued.register].has_top(issued.names)
+      and issued.asked_for is some(count)
+      and office.registers[issued.register].has_top(issued.names, count, Set())
+  }
+}
+
+// A reissue skips just those whose declinations it inherits.
+claim before journal.apply_and_save(office, _, change) {
+  if change is :reissue(id, _, issued) {
+    office.open.has(id)
+      and office.registers.has(issued.register)
+      and issued.asked_for is some(count)
+      and office.registers[issued.register].has_top(issued.names, count, office.open[id].declined)
   }
 }
 

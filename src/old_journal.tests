@@ -3,7 +3,7 @@
 import codec
 import server/scenarios { write_file }
 import ./main
-import ./sessions { events_in, run, run_all }
+import ./sessions { events_in, ids_in, run, run_all }
 
 // It added Ann, Bob (a veteran) and Cal to the register clerk, struck Cal, and then ran
 // `issue clerk c1 --to Gray --names 5`.
@@ -56,5 +56,16 @@ test "an old certificate can be declined, and that can be withdrawn" with scenar
       "Declination by ann withdrawn: Free",
       "Closed: selected ann",
     ]
+  })
+}
+
+test "an old certificate is reissued with as many names as it has" with scenarios {
+  with_old_journal(() => {
+    for id in ["dee", "eve"] {
+      _ = run("add clerk {id} --name N --score 70 --applied 2026-11-05")
+    }
+
+    _ = run("decline c1 ann --reason Busy")
+    expect ids_in(run("reissue c1 c2")) == "bob dee"
   })
 }

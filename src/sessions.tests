@@ -28,6 +28,14 @@ pub fn events_in(history: Str) -> List<Text> {
   history.lines().filter_map(line => line.cut_text(" UTC  ").1.map(event => Text(event)))
 }
 
+// Returns the ids in a printed ranking, with spaces between them.
+pub fn ids_in(printed: Str) -> Text {
+  printed.lines()
+    .filter(line => line.starts_with("  "))
+    .filter_map(row => row.words().get(1))
+    .join(" ")
+}
+
 // Makes a register that ranks Ann, Bob (a veteran), Cal and Dee.
 pub fn set_up_clerks() {
   expect run_command("data init").exit_code == 0

@@ -17,7 +17,7 @@ pub fn report(office: Office, entries: [Entry], id: CertificateId) -> Text {
     "Certificate {id} from {certificate.register} ({office.register(certificate.register).title})\n"
   text.add("Status: {reports.status(office, id)}\n\n{reports.standings(certificate.names)}\n")
 
-  issued = entries.find_where(entry => entry.change is :issue(each) and each.id == id)
+  issued = entries.find_where(entry => entry.change.issued() is some(each) and each.id == id)
     else panic("the office was built from these entries")
 
   var followed = Set.of(certificate.names.map(name => (certificate.register, name.id)))
@@ -29,7 +29,7 @@ pub fn report(office: Office, entries: [Entry], id: CertificateId) -> Text {
   for entry in entries[issued..] {
     event = describe(office, certificate, followed, entry.change) else continue
     text.add(line(entry.at, event))
-    if entry.change is :close(closed, _) and closed == id { break }
+    if entry.change is :close(closed, _) | :reissue(closed, _, _) and closed == id { break }
   }
 
   text
@@ -53,6 +53,8 @@ fn describe(
 ) -> Text? {
   match change {
     :issue(issued) if issued.id == certificate.id => "Issued to {issued.manager}"
+    :reissue(id, _, issued) if issued.id == certificate.id =>
+      "Issued to {issued.manager}, in place of {id}"
     :object(id, candidate, reason) if id == certificate.id =>
       "Objection to {candidate} filed: {reason}"
     :rule(id, candidate, ruling) if id == certificate.id =>
@@ -62,6 +64,8 @@ fn describe(
     :reconsider(id, candidate, reason) if id == certificate.id =>
       "Declination by {candidate} withdrawn: {reason}"
     :close(id, outcome) if id == certificate.id => "Closed: {reports.outcome_text(outcome)}"
+    :reissue(id, reason, _) if id == certificate.id =>
+      "Closed: {reports.outcome_text(:cancelled(reason))}"
 
     // These say what became of those on the certificate, and of those who were struck to make way.
     :strike(register, candidate, reason) if followed.has((register, candidate)) =>
@@ -81,6 +85,7 @@ fn describe(
       | :rule(_, _, _)
       | :close(_, _)
       | :decline(_, _, _)
-      | :reconsider(_, _, _) => none
+      | :reconsider(_, _, _)
+      | :reissue(_, _, _) => none
   }
 }

@@ -20,6 +20,8 @@ pub type Command =
   | add(register: RegisterId, candidate: CandidateId, Add)  // put a candidate on a register
   | strike(register: RegisterId, candidate: CandidateId, Why)  // take a candidate off a register
   | issue(register: RegisterId, certificate: CertificateId, Issue)  // certify the top names
+  // cancel a certificate, and issue another without those who declined
+  | reissue(certificate: CertificateId, new_certificate: CertificateId, Reissue)
   | object(certificate: CertificateId, candidate: CandidateId, Why)  // ask to pass over a veteran
   | approve(certificate: CertificateId, candidate: CandidateId, Rule)  // rule for an objection
   | deny(certificate: CertificateId, candidate: CandidateId, Rule)  // rule against an objection
@@ -54,6 +56,10 @@ pub data Add {
 pub data Issue {
   manager: Words,        // the hiring manager
   names: NameCount = 3,  // how many names to certify
+}
+
+pub data Reissue {
+  names: NameCount?,  // how many names to certify, if not as many as were asked for before
 }
 
 pub type NameCount = Size where it >= 1, "has to be at least 1"

@@ -1,7 +1,7 @@
 // What the command prints. Each function returns whole lines.
 import time
 import unicode
-import rules/certificate { Outcome, Ruling }
+import rules/certificate { Certificate, Outcome, Ruling }
 import rules/changes { Change }
 import rules/fields { CandidateId, CertificateId }
 import rules/office { Office }
@@ -13,17 +13,26 @@ pub fn confirmation(change: Change) -> Text {
     :create(register, _) => "Created register {register}.\n"
     :add(register, eligible) => "Added {eligible.id} to {register}.\n"
     :strike(register, candidate, _) => "Struck {candidate} from {register}.\n"
-    :issue(certificate) =>
-      "Issued certificate {certificate.id} from {certificate.register} to {certificate.manager}.\n"
-        + standings(certificate.names)
+    :issue(certificate) => issue_text(certificate)
     :object(id, candidate, _) => "Filed an objection to {candidate} on certificate {id}.\n"
     :rule(id, candidate, ruling) =>
       "The objection to {candidate} on certificate {id} is {decision(ruling)}.\n"
-    :close(id, outcome) => "Closed certificate {id}: {outcome_text(outcome)}\n"
+    :close(id, outcome) => closing_text(id, outcome)
     :decline(id, candidate, _) => "Recorded that {candidate} declined certificate {id}.\n"
     :reconsider(id, candidate, _) =>
       "Withdrew the declination by {candidate} on certificate {id}.\n"
+    :reissue(id, reason, replacement) =>
+      closing_text(id, :cancelled(reason)) + issue_text(replacement)
   }
+}
+
+fn issue_text(certificate: Certificate) -> Text {
+  "Issued certificate {certificate.id} from {certificate.register} to {certificate.manager}.\n"
+    + standings(certificate.names)
+}
+
+fn closing_text(id: CertificateId, outcome: Outcome) -> Text {
+  "Closed certificate {id}: {outcome_text(outcome)}\n"
 }
 
 pub fn decision(ruling: Ruling) -> Str {
@@ -52,7 +61,7 @@ pub fn registers(office: Office) -> Text {
 pub fn certificates(office: Office, entries: [Entry], only_open: Bool) -> Text {
   var rows: List<List<Text>> = [["Certificate", "Register", "Issued", "Manager", "Status"]]
   for entry in entries {
-    :issue(certificate) = entry.change else continue
+    certificate = entry.change.issued() else continue
     if only_open and not office.open.has(certificate.id) { continue }
     rows.push([
       "{certificate.id}",

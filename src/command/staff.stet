@@ -74,6 +74,11 @@ spec fn asks_for(command: Command, office: Office, change: Change) -> Bool {
     :close(id, :cancelled(reason)) => command == :cancel(id, Why { reason })
     :decline(id, candidate, reason) => command == :decline(id, candidate, Why { reason })
     :reconsider(id, candidate, reason) => command == :reconsider(id, candidate, Why { reason })
+    :reissue(id, _, issued) => command is :reissue(cancelled, new_id, given)
+      and (cancelled, new_id) == (id, issued.id)
+      and office.issued(id) is some(was)
+      and (was.register, was.manager) == (issued.register, issued.manager)
+      and issued.asked_for == (given.names else was.asked_for else was.names.size)
   }
 }
 
@@ -95,9 +100,10 @@ fn perform(folder: Path, command: Command) -> Text {
   // `run` needs this for its exit code 4.
   claim if fails JournalError.maybe_saved(_) { wal.BlockingLog.append called }
 
-  // It refuses no change of its own accord. A draft only fails if there's no such register.
+  // It refuses no change of its own accord. A draft only fails if there's no such register, or no
+  // such open certificate to reissue.
   claim if fails Refusal and is_change(command) {
-    journal.apply_and_save failed Refusal or Office.draft failed _
+    journal.apply_and_save failed Refusal or Office.draft failed _ or Office.draft_reissue failed _
   }
 
   match command {
@@ -120,6 +126,9 @@ fn perform(folder: Path, command: Command) -> Text {
     :strike(register, candidate, why) => save(folder, :strike(register, candidate, why.reason))
     :issue(register, id, issue) => reports.confirmation(journal.commit(folder, office => {
       :issue(office.draft(id, register, issue.manager, issue.names))
+    }))
+    :reissue(id, new_id, reissue) => reports.confirmation(journal.commit(folder, office => {
+      office.draft_reissue(id, new_id, reissue.names)
     }))
     :object(id, candidate, why) => save(folder, :object(id, candidate, why.reason))
     :approve(id, candidate, rule) => save(folder, :rule(id, candidate, ruling(rule, true)))

@@ -30,7 +30,7 @@ pub type ObjectionStatus = pending | approved | denied
 pub unique type OpenCertificate {
   pub readonly certificate: Certificate,
   pub readonly objections: Objections,
-  pub readonly declined: Set<CandidateId>,  // those whose declinations stand
+  pub readonly declined: Set<CandidateId>,  // whose declinations stand, even inherited ones
   pub readonly names_by_id: Map<CandidateId, Eligible>,
 } must finish
   claim every name in @certificate.names { @names_by_id.has(name.id) }
@@ -75,9 +75,12 @@ pub fn OpenCertificate.find(self, id: CandidateId) -> read Eligible fails Refusa
   @names_by_id.get(id) else fail Refusal.not_on_certificate(id)
 }
 
-internal fn OpenCertificate.new(certificate: Certificate) -> OpenCertificate {
+internal fn OpenCertificate.new(
+  certificate: Certificate,
+  take declined: Set<CandidateId>,
+) -> OpenCertificate {
   names_by_id = Map.of(certificate.names, name => (name.id, name))
-  OpenCertificate { certificate, objections: Map(), declined: Set(), names_by_id }
+  OpenCertificate { certificate, objections: Map(), declined, names_by_id }
 }
 
 // A manager may object again after a denial, as when there's new evidence.
@@ -133,6 +136,18 @@ internal fn OpenCertificate.close(take self, outcome: Outcome) -> ClosedCertific
 
   OpenCertificate { certificate, objections, .. } = take self
   ClosedCertificate { certificate, objections, outcome }
+}
+
+// Cancels this certificate, and opens its replacement. The declinations are moved, since copying
+// them would slow down a long chain of reissues.
+internal fn OpenCertificate.reissue(
+  take self,
+  reason: Line,
+  replacement: Certificate,
+) -> (ClosedCertificate, OpenCertificate) {
+  OpenCertificate { certificate, objections, declined, .. } = take self
+  closed = ClosedCertificate { certificate, objections, outcome: :cancelled(reason) }
+  (closed, OpenCertificate.new(replacement, declined))
 }
 
 // Leaves the certificate open as a session ends. The next replay will open it again.

@@ -5,7 +5,8 @@ import ./certificate { Certificate, Outcome, Ruling }
 import ./fields { CandidateId, CertificateId, Line, RegisterId }
 import ./ranking { Eligible }
 
-// The journal saves these, so a later version has to go on accepting those that this one did.
+// The journal saves these, so a later version has to go on accepting those that this one did. A
+// reissue is one change, so that no crash can come between its two halves.
 pub type Change =
   | create(register: RegisterId, title: Line)
   | add(register: RegisterId, eligible: Eligible)
@@ -16,6 +17,12 @@ pub type Change =
   | close(certificate: CertificateId, outcome: Outcome)
   | decline(certificate: CertificateId, candidate: CandidateId, reason: Line)
   | reconsider(certificate: CertificateId, candidate: CandidateId, reason: Line)
+  | reissue(cancelled: CertificateId, reason: Line, replacement: Certificate)
+
+// Returns the certificate that this change opens, if it opens one.
+pub fn Change.issued(self) -> read Certificate? {
+  if self is :issue(certificate) | :reissue(_, _, certificate) { certificate } else { none }
+}
 
 pub type Refusal =
   | no_such_register(RegisterId)

@@ -122,6 +122,18 @@ pub fn Office.draft(
   Certificate { id, register, manager, names: @register(register).top(count), asked_for: count }
 }
 
+// Drafts the reissue of the open certificate `id` as `new_id`, for `apply` to carry out.
+pub fn Office.draft_reissue(self, id: CertificateId, new_id: CertificateId, count: Size?) -> Change
+    fails Refusal {
+  claim fails == not @open.has(id)
+
+  @check_open(id)
+  was = @open[id].certificate
+  asked_for = count else was.asked_for else was.names.size
+  names = @registers[was.register].top(asked_for, left_out: @open[id].declined)
+  :reissue(id, "reissued as {new_id}", Certificate { ..was, id: new_id, names, asked_for })
+}
+
 pub fn Office.apply(edit self, change: Change) fails Refusal {
   // Every fair change is accepted, and no other.
   claim succeeds == (old self).allows(change)
@@ -139,6 +151,16 @@ pub fn Office.apply(edit self, change: Change) fails Refusal {
 
   claim if succeeds and change is :close(id, outcome) {
     @closed.has(id) and @closed[id].outcome == outcome
+  }
+
+  // A reissue does both of its jobs, and passes on the declinations but no objection or approval.
+  claim if succeeds and change is :reissue(id, reason, replacement) {
+    not @open.has(id)
+      and @outcome(id) == :cancelled(reason)
+      and @open.has(replacement.id)
+      and @open[replacement.id].certificate == replacement
+      and @open[replacement.id].declined == (old @open)[id].declined
+      and @open[replacement.id].objections.is_empty()
   }
 
   // Whoever is selected was on the certificate and still on its register, and now leaves the
@@ -169,7 +191,7 @@ pub fn Office.apply(edit self, change: Change) fails Refusal {
 
   // It leaves the other certificates alone too.
   claim every id: CertificateId {
-    certificate_changed_by(change) == id
+    changes_certificate(change, id)
       or (identical(@open.get(id), (old @open).get(id))
         and identical(@closed.get(id), (old @closed).get(id)))
   }
@@ -194,6 +216,7 @@ pub fn Office.apply(edit self, change: Change) fails Refusal {
     :close(id, outcome) => @close(id, outcome)
     :decline(id, candidate, reason) => @decline(id, candidate, reason)
     :reconsider(id, candidate, reason) => @reconsider(id, candidate, reason)
+    :reissue(id, reason, replacement) => @reissue(id, reason, replacement)
   }
 }
 
@@ -237,6 +260,26 @@ fn Office.strike(edit self, id: RegisterId, candidate: CandidateId, reason: Line
 }
 
 fn Office.issue(edit self, certificate: Certificate) {
+  @check_issue(certificate)
+  @appearances.add(certificate)
+  opened = OpenCertificate.new(certificate, Set())
+  none = @open.put(certificate.id, opened) else panic("the id was free")
+  @changes = proof_only(@changes + [Change.issue(certificate)])
+}
+
+fn Office.reissue(edit self, id: CertificateId, reason: Line, replacement: Certificate) {
+  @check_open(id)
+  @check_issue(replacement)
+
+  @appearances.add(replacement)
+  outstanding = @open.swap_remove(id) else panic("it was open")
+  (closed, opened) = outstanding.reissue(reason, replacement)
+  @closed[id] = closed
+  none = @open.put(replacement.id, opened) else panic("the id was free")
+  @changes = proof_only(@changes + [Change.reissue(id, reason, replacement)])
+}
+
+fn Office.check_issue(self, certificate: Certificate) {
   id = certificate.id
   if @open.has(id) or @closed.has(id) { fail Refusal.certificate_exists(id) }
   register = @register(certificate.register)
@@ -244,10 +287,6 @@ fn Office.issue(edit self, certificate: Certificate) {
   for name in certificate.names {
     if not register.lists(name) { fail Refusal.not_on_register(name.id) }
   }
-
-  @appearances.add(certificate)
-  none = @open.put(id, OpenCertificate.new(certificate)) else panic("the id was free")
-  @changes = proof_only(@changes + [Change.issue(certificate)])
 }
 
 fn Office.object(edit self, id: CertificateId, candidate: CandidateId, reason: Line) {

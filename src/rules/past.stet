@@ -33,7 +33,7 @@ internal spec fn listing(
 internal spec fn issued(changes: [Change], id: CertificateId) -> Certificate? {
   last = changes.last() else return none
   match last {
-    :issue(certificate) if certificate.id == id => certificate
+    :issue(certificate) | :reissue(_, _, certificate) if certificate.id == id => certificate
     else => issued(changes[..changes.size - 1], id)
   }
 }
@@ -56,6 +56,7 @@ internal spec fn objection(
 }
 
 // Returns the position of the change that recorded this candidate's declination, if one stands.
+// That may have been on an earlier certificate of a chain of reissues.
 internal spec fn declination(changes: [Change], id: CertificateId, candidate: CandidateId) -> Int? {
   last = changes.last() else return none
   earlier = changes[..changes.size - 1]
@@ -63,6 +64,8 @@ internal spec fn declination(changes: [Change], id: CertificateId, candidate: Ca
     :decline(on, who, _) if on == id and who == candidate => earlier.size
     :reconsider(on, who, _) if on == id and who == candidate => none
     :issue(certificate) if certificate.id == id => none
+    :reissue(cancelled, _, replacement) if replacement.id == id =>
+      declination(earlier, cancelled, candidate)
     else => declination(earlier, id, candidate)
   }
 }
@@ -71,6 +74,7 @@ internal spec fn outcome(changes: [Change], id: CertificateId) -> Outcome? {
   last = changes.last() else return none
   match last {
     :close(closed, how) if closed == id => how
+    :reissue(cancelled, reason, _) if cancelled == id => :cancelled(reason)
     else => outcome(changes[..changes.size - 1], id)
   }
 }

@@ -29,12 +29,23 @@ pub spec fn is_in_rank_order(names: [Eligible]) -> Bool {
   }
 }
 
-// Returns whether `names` are the top of the register, in order, with nobody skipped.
-pub spec fn Register.has_top(self, names: [Eligible]) -> Bool {
+// Returns whether `names` are the top `count` of the register, in order, with nobody skipped but
+// those in `left_out`. There may only be fewer if nobody else is left.
+pub spec fn Register.has_top(
+  self,
+  names: [Eligible],
+  count: Size,
+  left_out: Set<CandidateId>,
+) -> Bool {
   is_in_rank_order(names)
-    and (every name in names { @eligibles.get(name.id) == name })
-    and every _, eligible in @eligibles {
-      names.has(eligible) or every name in names { name.outranks(eligible) }
+    and names.size <= count
+    and (every name in names {
+      @eligibles.get(name.id) == name and not left_out.has(name.id)
+    })
+    and every id, eligible in @eligibles {
+      names.has(eligible)
+        or left_out.has(id)
+        or (names.size == count and every name in names { name.outranks(eligible) })
     }
 }
 
@@ -59,18 +70,15 @@ pub proof fn same_eligibles_rank_alike(a: Register, b: Register) {
   same_members_sorted(a.ranked(), b.ranked(), (x, y) => x.outranks(y))
 }
 
-// Returns the `count` highest-standing eligibles, or all of them if there are fewer.
-pub fn Register.top(self, count: Size) -> List<Eligible> {
-  claim result.size == min(count, @eligibles.size)
+// Returns the `count` highest-standing eligibles, or all of them if there are fewer. Those in
+// `left_out` don't count.
+pub fn Register.top(self, count: Size, left_out: Set<CandidateId> = Set()) -> List<Eligible> {
+  claim if left_out.is_empty() { result.size == min(count, @eligibles.size) }
   claim every name in result { @lists(name) }
-  claim is_in_rank_order(result)
-
-  // Nobody is left off in favor of someone who stands lower.
-  claim every _, eligible in @eligibles {
-    result.has(eligible) or every name in result { name.outranks(eligible) }
-  }
+  claim @has_top(result, count, left_out)
 
   var names = @ranked()
+  names.retain(name => not left_out.has(name.id))
   names.truncate(count)
   names
 }

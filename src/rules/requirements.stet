@@ -43,10 +43,7 @@ pub spec fn Office.allows(self, change: Change) -> Bool {
         }
       }
     :strike(register, candidate, _) => @listing(register, candidate) is not none
-    :issue(issued) => not @open.has(issued.id)
-      and not @closed.has(issued.id)
-      and issued.names.size > 0
-      and every name in issued.names { @listing(issued.register, name.id) == name }
+    :issue(issued) => @allows_issue(issued)
     :object(id, candidate, _) => @open.has(id)
       and @open[id].objections.get(candidate) is none | some(:denied)
       and any name in @open[id].certificate.names {
@@ -59,7 +56,15 @@ pub spec fn Office.allows(self, change: Change) -> Bool {
       and @open[id].certificate.names.any(name => name.id == candidate)
       and not @open[id].declined.has(candidate)
     :reconsider(id, candidate, _) => @open.has(id) and @open[id].declined.has(candidate)
+    :reissue(id, _, replacement) => @open.has(id) and @allows_issue(replacement)
   }
+}
+
+spec fn Office.allows_issue(self, issued: Certificate) -> Bool {
+  not @open.has(issued.id)
+    and not @closed.has(issued.id)
+    and issued.names.size > 0
+    and every name in issued.names { @listing(issued.register, name.id) == name }
 }
 
 spec fn Office.allows_selection(self, from: OpenCertificate, chosen: [CandidateId]) -> Bool {
@@ -80,19 +85,21 @@ spec fn Office.register_changed_by(self, change: Change) -> RegisterId? {
       | :rule(_, _, _)
       | :close(_, _)
       | :decline(_, _, _)
-      | :reconsider(_, _, _) => none
+      | :reconsider(_, _, _)
+      | :reissue(_, _, _) => none
   }
 }
 
-spec fn certificate_changed_by(change: Change) -> CertificateId? {
+spec fn changes_certificate(change: Change, certificate: CertificateId) -> Bool {
   match change {
-    :issue(issued) => issued.id
+    :issue(issued) => issued.id == certificate
     :object(id, _, _)
       | :rule(id, _, _)
       | :close(id, _)
       | :decline(id, _, _)
-      | :reconsider(id, _, _) => id
-    :create(_, _) | :add(_, _) | :strike(_, _, _) => none
+      | :reconsider(id, _, _) => id == certificate
+    :reissue(id, _, replacement) => id == certificate or replacement.id == certificate
+    :create(_, _) | :add(_, _) | :strike(_, _, _) => false
   }
 }
 
@@ -108,7 +115,8 @@ spec fn moves(change: Change, candidate: CandidateId) -> Bool {
       | :rule(_, _, _)
       | :close(_, _)
       | :decline(_, _, _)
-      | :reconsider(_, _, _) => false
+      | :reconsider(_, _, _)
+      | :reissue(_, _, _) => false
   }
 }
 

@@ -117,7 +117,9 @@ pub fn commit<E>(folder: Path, propose: fn(Office) -> Change fails E) -> Change 
   claim if fails JournalError.maybe_saved(_) { wal.BlockingLog.append called }
 
   // Only the rules refuse one, whether as it's drafted or as it's applied.
-  claim if fails Refusal(_) { apply_and_save failed Refusal or Office.draft failed _ }
+  claim if fails Refusal(_) {
+    apply_and_save failed Refusal or Office.draft failed _ or Office.draft_reissue failed _
+  }
 
   if log_file_count(folder) == 0 { fail JournalError.missing }
   _lock = io.lock("{folder}/")
