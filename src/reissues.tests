@@ -47,8 +47,11 @@ test "a reissue reaches the nonveteran whom a veteran's declination left blocked
       "Declination by bob: Took another job",
       "Closed: cancelled (reissued as 2027-002)",
     ]
-    expect events_in(run("history 2027-002"))
-      == ["Issued to M. Gray, in place of 2027-001", "Closed: selected cal"]
+    expect events_in(run("history 2027-002")) == [
+      "Before the issue, bob declined certificate 2027-001: Took another job",
+      "Issued to M. Gray, in place of 2027-001",
+      "Closed: selected cal",
+    ]
   })
 }
 
@@ -117,5 +120,48 @@ test "a refused reissue leaves the old certificate open" with scenarios {
     for id in ["cal", "dee"] { _ = run("strike clerk {id} --reason Moved") }
     expect_refusal("reissue c1 c3", "register clerk has nobody to certify")
     expect run("history c1").contains("Status: open; declined by ann, bob\n")
+  })
+}
+
+test "a history lists what was inherited among the strikes, and follows those candidates"
+    with scenarios {
+  with_certificate(() => {
+    run_all([
+      "decline c1 bob --reason 'No reply'",
+      "reissue c1 c2 --names 3",
+      "decline c2 dee --reason 'Too far'",
+      "strike clerk ann --reason Moved",
+      "reconsider c2 bob --reason 'Replied late'",
+      "reissue c2 c3",
+      "decline c3 cal --reason Withdrawn",
+      "decline c3 bob --reason 'Took another job'",
+      "reconsider c3 cal --reason 'In error'",
+      "issue clerk other --to Moss",
+      "decline other cal --reason 'On another certificate'",
+      "reissue c3 c4 --names 1",
+      "reconsider c4 dee --reason 'Moved closer'",
+      "strike clerk dee --reason 'Mail returned'",
+      "select other bob",
+      "reissue c4 c5",
+      "add clerk dee --name 'After the closing' --score 70 --applied 2026-11-01",
+    ])
+
+    expect run("history c4") == """
+      Certificate c4 from clerk (Clerk II)
+      Status: cancelled (reissued as c5)
+
+      Rank  Id   Score  Preference  Applied     Name
+         1  cal  90.00  -           2026-11-02  Cal Cho
+
+      2027-03-01 12:00:00 UTC  Before the issue, dee declined certificate c2: Too far
+      2027-03-01 13:00:00 UTC  Before the issue, struck ann (Ann Ash, 95.00, no preference, applied 2026-11-04): Moved
+      2027-03-01 17:00:00 UTC  Before the issue, bob declined certificate c3: Took another job
+      2027-03-01 21:00:00 UTC  Issued to Gray, in place of c3
+      2027-03-01 22:00:00 UTC  Declination by dee withdrawn: Moved closer
+      2027-03-01 23:00:00 UTC  Struck dee from the register: Mail returned
+      2027-03-02 00:00:00 UTC  Certificate other selected bob
+      2027-03-02 01:00:00 UTC  Closed: cancelled (reissued as c5)
+
+      """
   })
 }

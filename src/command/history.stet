@@ -6,6 +6,7 @@ import rules/changes { Change }
 import rules/fields { CandidateId, CertificateId, RegisterId }
 import rules/office { Office }
 import storage/journal { Entry }
+import ./declinations { Declination }
 import ./reports
 import ./strikes { Strike }
 
@@ -21,10 +22,21 @@ pub fn report(office: Office, entries: [Entry], id: CertificateId) -> Text {
     else panic("the office was built from these entries")
 
   var followed = Set.of(certificate.names.map(name => (certificate.register, name.id)))
+  var earlier = List<(Size, Text)>()  // each event, after the position of its entry
   for strike in strikes.before_issue(office, entries[..issued], certificate) {
-    text.add(line(entries[strike.position].at, describe_strike(strike)))
+    earlier.push((strike.position, describe_strike(strike)))
     followed.add((certificate.register, strike.eligible.id))
   }
+
+  if entries[issued].change is :reissue(cancelled, _, _) {
+    for inherited in declinations.standing(entries[..issued], cancelled) {
+      earlier.push((inherited.position, describe_inherited(inherited)))
+      followed.add((certificate.register, inherited.candidate))
+    }
+  }
+
+  earlier.sort_by_int(((position, _)) => position)
+  for (position, event) in take earlier { text.add(line(entries[position].at, event)) }
 
   for entry in entries[issued..] {
     event = describe(office, certificate, followed, entry.change) else continue
@@ -42,6 +54,11 @@ fn describe_strike(strike: Strike) -> Text {
   preference = was.preference?.name.upper_ascii() else "no preference"
   details = "{was.name}, {was.score}, {preference}, applied {was.applied}"
   "Before the issue, struck {was.id} ({details}): {strike.reason}"
+}
+
+fn describe_inherited(inherited: Declination) -> Text {
+  Declination { certificate, candidate, reason, .. } = inherited
+  "Before the issue, {candidate} declined certificate {certificate}: {reason}"
 }
 
 // Returns none if the change has no bearing on this certificate.
@@ -67,7 +84,7 @@ fn describe(
     :reissue(id, reason, _) if id == certificate.id =>
       "Closed: {reports.outcome_text(:cancelled(reason))}"
 
-    // These say what became of those on the certificate, and of those who were struck to make way.
+    // These say what became of those on the certificate, and of those who were struck or left out.
     :strike(register, candidate, reason) if followed.has((register, candidate)) =>
       "Struck {candidate} from the register: {reason}"
     :add(register, eligible) if followed.has((register, eligible.id)) =>

@@ -1,5 +1,7 @@
 // How things stand after a list of accepted changes, oldest first. The office is proved to agree
 // with these, so the journal's entries settle all that it knows. None of this runs.
+pub module
+
 import ./certificate { Certificate, ObjectionStatus, Outcome }
 import ./changes { Change }
 import ./fields { CandidateId, CertificateId, Line, RegisterId }
@@ -57,7 +59,7 @@ internal spec fn objection(
 
 // Returns the position of the change that recorded this candidate's declination, if one stands.
 // That may have been on an earlier certificate of a chain of reissues.
-internal spec fn declination(changes: [Change], id: CertificateId, candidate: CandidateId) -> Int? {
+pub spec fn declination(changes: [Change], id: CertificateId, candidate: CandidateId) -> Int? {
   last = changes.last() else return none
   earlier = changes[..changes.size - 1]
   match last {
