@@ -21,6 +21,7 @@ type Step =
   | close(Number, is_returned: Bool)
   | decline(Number, Who)
   | reconsider(Number, Who)
+  | reissue(Number, new_number: Number, NameCount?)
 
 data Person { exam: Exam, who: Who, details: Details }
 
@@ -43,21 +44,27 @@ fn Person.place(self) -> (Bool, Bool, Bool, Int) {
   (not @details.is_high, not @details.is_veteran(), not @details.is_early, Int(@who))
 }
 
+// `at` counts the steps.
+data Struck { person: Person, at: Int }
+data Declined { who: Who, number: Number, at: Int }
+
 data Paper {
   exam: Exam,
+  count: NameCount,
   names: List<Person>,
   followed: List<Who>,
   events: List<Text>,
   objected: List<Who> = [],  // in the order of the first objection to each
   pending: List<Who> = [],
   approved: List<Who> = [],
-  declined: List<Who> = [],
+  declined: List<Declined>,
   closing: Text? = none,
 }
 
 data Model {
+  now: Int = 0,
   people: List<Person> = [],
-  struck: List<Person> = [],  // Each strike stays until that person is put back or selected.
+  struck: List<Struck> = [],  // Each strike stays until that person is put back or selected.
   papers: Map<Number, Paper> = Map(),
 }
 
@@ -71,6 +78,7 @@ fn Model.ranked(self, exam: Exam) -> List<Person> {
 
 // Returns whether the step is allowed.
 fn Model.perform(edit self, step: Step) -> Bool {
+  @now += 1
   match step {
     :add(exam, who, details) => {
       if @has(exam, who) { return false }
@@ -80,7 +88,8 @@ fn Model.perform(edit self, step: Step) -> Bool {
       }
 
       @people.push(Person { exam, who, details })
-      @struck.retain(was => {
+      @struck.retain(strike => {
+        was = strike.person
         (was.exam, was.who, was.details.is_high, was.details.category, was.details.is_early)
           != (exam, who, details.is_high, details.category, details.is_early)
       })
@@ -89,23 +98,21 @@ fn Model.perform(edit self, step: Step) -> Bool {
     }
     :strike(exam, who) => {
       if not @has(exam, who) { return false }
-      @struck.append(@people.filter(person => person.exam == exam and person.who == who))
+      leaving = @people.filter(person => person.exam == exam and person.who == who)
+      @struck.append(leaving.map(person => Struck { person, at: @now }))
       @people.retain(person => person.exam != exam or person.who != who)
       @tell_followers(exam, who, "Struck {who.name} from the register: r")
     }
-    :issue(exam, number, count) => {
-      if @papers.has(number) or @ranked(exam).is_empty() { return false }
-      names = copy @ranked(exam).first_items(count)
-      above = @struck.filter(was => {
-        was.exam == exam and (names.size < count or was.place() < names[names.size - 1].place())
-      })
-
-      @papers[number] = Paper {
-        exam,
-        names,
-        followed: (names + above).map(person => person.who),
-        events: above.map(was => strike_event(was)) + ["Issued to M"],
+    :issue(exam, number, count) => return @issue(exam, number, count, [], "Issued to M")
+    :reissue(number, new_number, count) => {
+      if not @is_open(number) { return false }
+      was = @papers[number]
+      event = "Issued to M, in place of {number.name}"
+      if not @issue(was.exam, new_number, count else was.count, was.declined, event) {
+        return false
       }
+
+      @close(number, "cancelled (reissued as {new_number.name})")
     }
     :object(number, who) => {
       if not @is_open(number) { return false }
@@ -132,7 +139,7 @@ fn Model.perform(edit self, step: Step) -> Bool {
 
       exam = @papers[number].exam
       @people.retain(person => person.exam != exam or not chosen.has(person.who))
-      @struck.retain(was => was.exam != exam or not chosen.has(was.who))
+      @struck.retain(was => was.person.exam != exam or not chosen.has(was.person.who))
       @close(number, "selected " + chosen.map(who => who.name).join(", "))
       for _, edit paper in @papers {
         gone = chosen.filter(who => paper.follows(exam, who)).map(who => who.name).join(", ")
@@ -149,14 +156,49 @@ fn Model.perform(edit self, step: Step) -> Bool {
       if not @is_open(number) { return false }
       edit paper = @papers[number]
       if not paper.names.any(p => p.who == who) or paper.has_declined(who) { return false }
-      paper.declined.push(who)
+      paper.declined.push(Declined { who, number, at: @now })
       paper.events.push("Declination by {who.name}: r")
     }
     :reconsider(number, who) => {
       if not @is_open(number) or not @papers[number].has_declined(who) { return false }
-      @papers[number].declined.retain(other => other != who)
+      @papers[number].declined.retain(other => other.who != who)
       @papers[number].events.push("Declination by {who.name} withdrawn: r")
     }
+  }
+
+  true
+}
+
+// Returns whether the certificate can be issued.
+fn Model.issue(
+  edit self,
+  exam: Exam,
+  number: Number,
+  count: NameCount,
+  inherited: [Declined],
+  event: Text,
+) -> Bool {
+  willing = @ranked(exam).filter(person => not inherited.any(each => each.who == person.who))
+  if @papers.has(number) or willing.is_empty() { return false }
+  names = copy willing.first_items(count)
+  struck = @struck.filter(was => {
+    was.person.exam == exam
+      and (names.size < count or was.person.place() < names[names.size - 1].place())
+  })
+
+  earlier = struck.map(was => (was.at, strike_event(was.person))) + inherited.map(each => {
+    (each.at, "Before the issue, {each.who.name} declined certificate {each.number.name}: r")
+  })
+
+  @papers[number] = Paper {
+    exam,
+    count,
+    names,
+    followed: names.map(person => person.who)
+      + struck.map(was => was.person.who)
+      + inherited.map(each => each.who),
+    events: earlier.sorted().map(each => each.1) + [event],
+    declined: inherited,
   }
 
   true
@@ -167,7 +209,7 @@ fn Model.close(edit self, number: Number, how: Str) {
   @papers[number].events.push("Closed: {how}")
 }
 
-fn Paper.has_declined(self, who: Who) -> Bool { @declined.has(who) }
+fn Paper.has_declined(self, who: Who) -> Bool { @declined.any(each => each.who == who) }
 
 fn Paper.status(self) -> Text {
   if @closing is some(how) { return how }
@@ -231,6 +273,8 @@ fn command_for(step: Step) -> Text {
       "{if is_returned { "return" } else { "cancel" }} {number.name} --reason r"
     :decline(number, who) => "decline {number.name} {who.name} --reason r"
     :reconsider(number, who) => "reconsider {number.name} {who.name} --reason r"
+    :reissue(number, new_number, count) =>
+      "reissue {number.name} {new_number.name} {count.map(n => "--names {n}") else ""}"
   }
 }
 
@@ -274,7 +318,8 @@ fn expect_agreement(steps: [Step]) {
     for step in steps {
       expected_code = if model.perform(step) { 0 } else { 1 }
       expect run_command("data {command_for(step)}").exit_code == expected_code
-      if expected_code == 0 and step is :select(number, _, _) | :close(number, _) {
+      if expected_code == 0
+          and step is :select(number, _, _) | :close(number, _) | :reissue(number, _, _) {
         at_closing[number] = run("history {number.name}")
       }
 
@@ -359,4 +404,37 @@ test "a history agrees with the model, whoever came and went before and after th
   steps += steps_for(before, details, [:two, :three]) + [:issue(:clerk, :one, count)]
   steps += steps_for(while_open, details, [:four, :three]) + [:close(:one, true)]
   expect_agreement(steps + steps_for(after, details, [:four, :three]))
+}
+
+// Random steps seldom build a chain of reissues, so these things happen to each link of one.
+type Reply = declines(Who) | reconsiders(Who) | is_struck(Who) | comes_back(Who, Amendment?)
+
+fn step_for(reply: Reply, number: Number, details: [Details; 4]) -> Step {
+  match reply {
+    :declines(who) => :decline(number, who)
+    :reconsiders(who) => :reconsider(number, who)
+    :is_struck(who) => :strike(:clerk, who)
+    :comes_back(who, amendment) => :add(:clerk, who, amended(details[Int(who)], amendment))
+  }
+}
+
+test "a chain of reissues agrees with the model" (
+  details: [Details; 4],
+  first_count: NameCount,
+  counts: [NameCount?; 3],
+  replies: [[Reply; 5]; 4],
+) with scenarios {
+  var steps = Who.all.map(who => Step.add(:clerk, who, details[Int(who)]))
+  steps.push(:issue(:clerk, :one, first_count))
+  for link, number in Number.all {
+    if link > 0 {
+      steps.push(:reissue(Number.all[link - 1], number, counts[link - 1]))
+    }
+
+    steps += replies[link].map(reply => step_for(reply, number, details))
+  }
+
+  // This tries everyone on whichever certificate is left open.
+  for number in Number.all { steps += Who.all.map(who => Step.select(number, who, none)) }
+  expect_agreement(steps)
 }
