@@ -8,6 +8,7 @@ import rules/office { session }
 import rules/ranking { Eligible }
 import storage/journal { Entry }
 import ./history
+import ./reports
 
 const size = 100_000
 const clerk = RegisterId("clerk")
@@ -102,5 +103,37 @@ test "a history is printed in time, however many strikes came before the issue" 
     entries = changes.map(change => Entry { at: Clock.now(), change })
     printed = history.report(office, entries, certificate.id)
     expect printed.count("Before the issue") == size and printed.count("Restored") == size
+  })
+}
+
+// Each certificate names one person who declines it, and another who is on them all, and who is
+// struck and put back each time.
+test "a long chain of reissues is replayed in time, and so are its reports" {
+  regular = person(size)
+  chain = List.filled_by(size, n => Certificate {
+    id: CertificateId("c{n}"),
+    register: clerk,
+    manager: "Gray",
+    names: [person(n), regular],
+    asked_for: 2,
+  })
+
+  var changes =
+    [Change.create(clerk, "Clerk")] + List.filled_by(size + 1, n => Change.add(clerk, person(n)))
+  changes.push(:issue(chain[0]))
+  for n in 1..size {
+    changes.push(:decline(chain[n - 1].id, person(n - 1).id, "Busy"))
+    changes.push(:reissue(chain[n - 1].id, "reissued", chain[n]))
+    changes.push(:strike(clerk, regular.id, "In error"))
+    changes.push(:add(clerk, regular))
+  }
+
+  session((edit office) => {
+    for change in changes { office.apply(change) }
+    entries = changes.map(change => Entry { at: Clock.now(), change })
+    last = chain[size - 1]
+    expect history.report(office, entries, last.id).count("declined certificate") == size - 1
+    expect reports.certificates(office, entries, false).count("cancelled") == size - 1
+    expect office.draft_reissue(last.id, CertificateId("next"), none).issued()?.names == last.names
   })
 }

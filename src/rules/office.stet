@@ -230,6 +230,7 @@ fn Office.add(edit self, id: RegisterId, eligible: Eligible) {
   if @register(id).eligibles.has(eligible.id) { fail Refusal.already_on_register(eligible.id) }
 
   @check_details(id, eligible)
+  @appearances.forget_closed(id, eligible.id, @open)
   @registers[id].add(eligible)
   @changes = proof_only(@changes + [Change.add(id, eligible)])
 }

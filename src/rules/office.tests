@@ -111,6 +111,18 @@ test "someone on an open certificate can be restored, but not with other details
   })
 }
 
+test "an open certificate keeps holding someone to their details as others close" {
+  with_office((edit office) => {
+    issue(edit office, first, 3)
+    issue(edit office, second, 3)
+    office.apply(:close(each(first, second), :cancelled("Duplicate")))
+    office.apply(:strike(clerk, cal.id, "in error"))
+    office.apply(:add(clerk, cal))
+    office.apply(:strike(clerk, cal.id, "has a preference"))
+    expect office.apply(:add(clerk, veteran("cal", 90))) fails :certified_differently(_, _)
+  })
+}
+
 test "a certificate has no bearing on the same id in another register" {
   with_office((edit office) => {
     typist = RegisterId("typist")
