@@ -22,6 +22,16 @@ pub fn standing(entries: [Entry], id: CertificateId) -> List<Declination> {
   // latest word counts, so the earlier ones are ignored once they're `settled`.
   var current = id, settled = Set<CandidateId>(), found = List<Declination>()
   for position, entry in reverse entries {
+    invariant every candidate: CandidateId {
+      settled.has(candidate)
+        or past.declination(changes, id, candidate)
+          == past.declination(changes[..position], current, candidate)
+    }
+
+    invariant every each: Declination {
+      found.has(each) == (settled.has(each.candidate) and stands(changes, id, each))
+    }
+
     match entry.change {
       :decline(on, candidate, reason) if on == current and not settled.has(candidate) => {
         settled.add(candidate)

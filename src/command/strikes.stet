@@ -23,9 +23,7 @@ fn terms(eligible: Eligible) -> Terms {
 
 // Returns whether someone with this entry would have been on the certificate.
 fn would_reach(certificate: Certificate, eligible: Eligible) -> Bool {
-  claim result
-    == ((certificate.asked_for is some(count) and count > certificate.names.size)
-      or eligible.outranks(certificate.names[certificate.names.size - 1]))
+  claim result == is_within(certificate, eligible)
 
   if certificate.is_short() { return true }
   eligible.outranks(certificate.names.last() else panic("an empty register can't be certified"))
@@ -37,7 +35,7 @@ pub fn before_issue(office: Office, entries: [Entry], certificate: Certificate) 
   claim every strike: Strike {
     result.has(strike)
       == (took_off(entries, certificate.register, strike)
-        and would_reach(certificate, strike.eligible)
+        and is_within(certificate, strike.eligible)
         and every later in strike.position + 1..entries.size {
           not puts_back(entries[later], certificate.register, strike.eligible)
             and not selects(office, entries[later], certificate.register, strike.eligible.id)
@@ -66,7 +64,7 @@ fn from_above(entries: [Entry], certificate: Certificate) -> List<Strike> {
   claim every strike: Strike {
     result.has(strike)
       == (took_off(entries, certificate.register, strike)
-        and would_reach(certificate, strike.eligible))
+        and is_within(certificate, strike.eligible))
   }
 
   claim is_oldest_first(result)
@@ -81,7 +79,7 @@ fn from_above(entries: [Entry], certificate: Certificate) -> List<Strike> {
       strikes.has(strike)
         == (strike.position < position
           and took_off(entries, certificate.register, strike)
-          and would_reach(certificate, strike.eligible))
+          and is_within(certificate, strike.eligible))
     }
 
     invariant is_oldest_first(strikes)
@@ -109,7 +107,7 @@ fn last_added(entries: [Entry], certificate: Certificate) -> Map<Terms, Size> {
 
   claim every at, entry in entries {
     every was: Eligible {
-      if would_reach(certificate, was) and puts_back(entry, certificate.register, was) {
+      if is_within(certificate, was) and puts_back(entry, certificate.register, was) {
         result.get(terms(was)) is some(latest) and latest >= at
       }
     }
@@ -150,6 +148,12 @@ fn last_selected(office: Office, entries: [Entry], register: RegisterId) -> Map<
 }
 
 // The rest is only for the claims.
+
+// Any place counts if the certificate came up short, and otherwise those above its last name.
+spec fn is_within(certificate: Certificate, eligible: Eligible) -> Bool {
+  (certificate.asked_for is some(count) and count > certificate.names.size)
+    or (certificate.names.last() is some(last) and eligible.outranks(last))
+}
 
 // Returns the details with which this candidate was most recently added.
 spec fn details(entries: [Entry], register: RegisterId, candidate: CandidateId) -> Eligible? {

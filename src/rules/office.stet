@@ -269,6 +269,9 @@ fn Office.issue(edit self, certificate: Certificate) {
 }
 
 fn Office.reissue(edit self, id: CertificateId, reason: Line, replacement: Certificate) {
+  claim succeeds == (old self).allows(:reissue(id, reason, replacement))
+  claim if fails { identical(self, old self) }
+
   @check_open(id)
   @check_issue(replacement)
 
@@ -281,6 +284,8 @@ fn Office.reissue(edit self, id: CertificateId, reason: Line, replacement: Certi
 }
 
 fn Office.check_issue(self, certificate: Certificate) {
+  claim succeeds == @allows_issue(certificate)
+
   id = certificate.id
   if @open.has(id) or @closed.has(id) { fail Refusal.certificate_exists(id) }
   register = @register(certificate.register)
@@ -303,12 +308,18 @@ fn Office.rule(edit self, id: CertificateId, candidate: CandidateId, ruling: Rul
 }
 
 fn Office.decline(edit self, id: CertificateId, candidate: CandidateId, reason: Line) {
+  claim succeeds == (old self).allows(:decline(id, candidate, reason))
+  claim if fails { identical(self, old self) }
+
   @check_open(id)
   @open[id].decline(candidate)
   @changes = proof_only(@changes + [Change.decline(id, candidate, reason)])
 }
 
 fn Office.reconsider(edit self, id: CertificateId, candidate: CandidateId, reason: Line) {
+  claim succeeds == (old self).allows(:reconsider(id, candidate, reason))
+  claim if fails { identical(self, old self) }
+
   @check_open(id)
   @open[id].reconsider(candidate)
   @changes = proof_only(@changes + [Change.reconsider(id, candidate, reason)])

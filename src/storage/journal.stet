@@ -146,6 +146,9 @@ pub fn commit<E>(folder: Path, propose: fn(Office) -> Change fails E) -> Change 
 
 // Checks a log that was just opened, and counts any entry that an interrupted command left in it.
 fn update_tally(folder: Path, log: wal.BlockingLog, counted: Int?, entry_count: Int) {
+  // `commit` needs this, since the log hasn't been given its change yet.
+  claim never fails JournalError.maybe_saved(_)
+
   if counted is some(count) { check_none_lost(count, entry_count) }
   if counted == entry_count { return }
 
