@@ -1,6 +1,6 @@
 # Register of Eligibles Journal
 
-`eligibles` keeps an examining office's registers of eligibles, issues certificates of the top names, and records selections, pass-over objections and their rulings. Every change goes to a crash-safe journal, and each command rebuilds the registers from it.
+`eligibles` keeps an examining office's registers of eligibles, issues certificates of the top names, and records selections, declinations, pass-over objections and their rulings. Every change goes to a crash-safe journal, and each command rebuilds the registers from it.
 
 ## Running it
 Build it with `stet build -o tmp/eligibles`, and put that on your PATH. The first argument is the folder that holds the journal.
@@ -22,13 +22,25 @@ Build it with `stet build -o tmp/eligibles`, and put that on your PATH. The firs
 | Keep registers | `create`, `add`, `strike` |
 | Certify the top three names, or `--names N` | `issue` |
 | Pass over a preference eligible | `object`, and then `approve` or `deny` |
+| Record that one of the names doesn't want the job, or withdraw that | `decline`, `reconsider` |
+| Cancel a certificate, and issue another without those who declined | `reissue` |
 | Close a certificate | `select` with one or more candidates, `return` or `cancel` |
 | Print | `registers`, `list`, `certificates`, `history` |
 | See which certificates still have to be closed | `certificates --open` |
 
 `eligibles data COMMAND --help` lists a command's options.
 
-A history also lists anyone who was struck, before the issue, from a place above the certificate's last name, unless they had been put back or selected by then. Such a strike doesn't block a selection.
+To reach the next names when candidates turn a job down:
+
+    eligibles data issue clerk 2027-002 --to 'L. Ito'
+    eligibles data decline 2027-002 ann --reason 'Took another job'
+    eligibles data reissue 2027-002 2027-003
+
+Ann keeps her place on the register and on other certificates, but 2027-003 leaves her out, and so does any reissue of that until `reconsider` withdraws her declination. A reissue asks for as many names as before, unless it's given `--names N`. Objections and approvals don't carry over. A preference eligible who declined still blocks a nonveteran on the certificate that names them.
+
+A history also lists each declination that the certificate inherited, and anyone who was struck, before the issue, from a place above its last name, unless they had been put back or selected by then. If the certificate has fewer names than were asked for, a strike from any place counts. Such a strike doesn't block a selection.
+
+Journals from before `reissue` still open, but their certificates don't record how many names were asked for. So they never count as having too few, and a reissue asks for as many as they have. **Once this version has saved a certificate or a declination, earlier versions report the journal as damaged.**
 
 | Exit code | Meaning | Was the change saved? |
 |-|-|-|
@@ -41,7 +53,7 @@ A history also lists anyone who was struck, before the issue, from a place above
 | 141 | The output's reader stopped early, as `head` does | Yes |
 | 101, 102 | A bug in the program, or no memory left. `--help` also gives 101 if it can't print | Perhaps |
 
-After a "perhaps" or a crash, check whether the change is there. If the report warns that the last change was interrupted, run `init`, which makes sure that it lasts. `history` prints a certificate's names again. Staff choose each certificate's id, so repeating an `issue` can't make a second one.
+After a "perhaps" or a crash, check whether the change is there. If the report warns that the last change was interrupted, run `init`, which makes sure that it lasts. `history` prints a certificate's names again. Staff choose each certificate's id, so repeating an `issue` or a `reissue` can't make a second one.
 
 Commands may run at the same time, and take turns. The journal's files belong to the account that ran `init`, and no other may read them. To back up, copy the whole folder while no command is running.
 
@@ -49,15 +61,18 @@ Damage stops every command with exit code 3. So does a journal that has lost con
 
 If journal.count is missing, every command but `init` exits with 3 and changes no file. Restore a backup, or run `init`, which warns, accepts the journal as it is and starts a new count. A journal from a version that kept no count needs that once. **After a restore, a missing count means that the copy may be incomplete,** and a certificate that was closed may be open again in it.
 
-Each command replays the whole journal. With 200,000 eligibles and 10,000 certificates, one takes under a second and about 200 MB at most, even for a history that lists 200,000 strikes. The history of a certificate that names everyone takes about 300 MB.
+Each command replays the whole journal. With 200,000 eligibles and 10,000 certificates, one takes under a second and about 200 MB at most, even for a history that lists 200,000 strikes, or if the certificates are one chain of reissues. The history of a certificate that names everyone takes about 300 MB. With a chain of 190,000 reissues, a report takes just over a second and about 500 MB.
 
 ## What's proved
 - No certificate is closed by selecting a nonveteran over a preference eligible on it who stands higher, or has an equal or higher score, unless an objection to that eligible was approved. An approval only comes from a ruling on that eligible for that certificate, and only the `approve` command saves one.
 - A higher score stands higher, and a preference eligible stands above a nonveteran with an equal score. Other ties go to the earlier application and then the id, so two candidates never tie.
-- Every certificate that a command saves has the top names of its register as that stands just then, in order, and skips nobody. It has as many as were asked for, or everyone if there are fewer.
+- Every certificate that a command saves has the top names of its register as that stands just then, in order. An issue skips nobody, and a reissue just those whose declinations stood on the old certificate. It has as many as were asked for, or all who are left if there are fewer.
+- A reissue is one change, which cancels the old certificate and opens the new one, from the same register and to the same manager. The new one inherits every declination that stood, and no objection or approval. A plain issue inherits nothing.
+- Nobody is selected from a certificate while their declination stands on it. One stands from when it's recorded until it's withdrawn, through any chain of reissues.
 - An open certificate keeps its names, and stops being open only by being closed. It can always be returned or cancelled, and once it's closed it never changes.
 - Whoever is selected was on the certificate and still on its register, and leaves that register.
-- The search for earlier strikes finds every one from the register whose entry stood above a given name, and no other, oldest first. It leaves one out just when that candidate was later selected from the register, or added again with the same score, category and date. That a history searches the entries before its issue, for its last name, and prints what's found, is only tested.
+- The search for earlier strikes finds every one from the register whose entry stood above a certificate's last name, or in any place if that has fewer names than it records as asked for. It finds no other, and gives the oldest first. It leaves one out just when that candidate was later selected from the register, or added again with the same score, category and date. That a history searches the entries before its issue, and prints what's found, is only tested.
+- The search for inherited declinations finds every one that stands on a certificate, and no other, with the entry that recorded it. That a history searches for those of the certificate that it replaced, and prints them in the journal's order, is only tested.
 - Every change that the rules allow is accepted, including every fair selection, and no other is. src/rules/requirements.stet spells those rules out.
 - A change leaves the other eligibles, registers and certificates alone. A refused one alters nothing and isn't written.
 - A command saves at most one change, which is the one that it was asked for, and a report saves none. A change is only confirmed after the log has accepted it. After exit code 1 the log wasn't given the change, and after 3 it either wasn't given it or said that it wasn't saved. Code 4 only comes once the log has been given it.
@@ -67,7 +82,7 @@ Each command replays the whole journal. With 200,000 eligibles and 10,000 certif
 
 ## Where the proofs stop
 - **At the log.** They take server/wal's word for what was saved. They say nothing of crashes, damage, or other commands that run at the same time. Nor do they show that a sound journal can always be used, so a wrong exit code 3 is left to the tests.
-- **At this version.** Replay checks that a certificate's names were on the register, but not that they were its top. So that rule doesn't cover a journal that some other program wrote.
+- **At this version.** Replay checks that a certificate's names were on the register, but not that they were its top. Nor does it check a reissue's register, its manager or whom it leaves out. So those rules don't cover a journal that some other program wrote.
 - **At the command line and the output.** They begin with a command that has been parsed, and don't cover what's printed.
 - **At a panic.** They don't rule one out, or running out of memory.
 
@@ -75,11 +90,12 @@ Ids, names, reasons and scores are checked at run time, as they're read from the
 
 ## What's only tested
 - That a command line is read correctly, and that each report and message is right, including what a history shows, and that a closed certificate's history never changes. Generated sessions on two registers are compared with a plain model.
-- That the log hands back what was saved, and that a change is saved wholly or not at all through kills, power losses and disk failures.
+- That the log hands back what was saved, and that a change, such as a reissue, is saved wholly or not at all through kills, power losses and disk failures.
 - That a power loss doesn't undo what a report showed, unless the report gave a warning.
 - That damage and lost entries are reported, with advice that staff can follow, and that an entry which the rules refuse stops every command.
 - That a missing count gives exit code 3 and leaves every file as it was, and that `init` then keeps the entries.
-- That a large office stays fast, whatever its changes, and so does a history that follows many strikes.
+- That a large office stays fast, whatever its changes, and so does a history that follows many strikes or a long chain of reissues.
+- That a journal from before `reissue` opens, and that its open certificates can be declined and reissued.
 - That commands can run at once, that the journal is private, and which code lost output gives.
 
 ## Layout
