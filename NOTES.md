@@ -1,7 +1,7 @@
 # Notes
 
 ## Open questions about the spec
-None.
+- Should a closed certificate's history show a title that its register was given later? The ticket for `retitle` puts the new title in the first line of `history`, but rule 9 says that a closed certificate's history never changes. Rule 9 is kept, so that line has the title that the register had at the closing. Showing the latest one would need an exception to rule 9.
 
 ## Rules that must always hold
 1. No nonveteran is selected over a higher-standing preference eligible on the same certificate, unless an approved objection names that eligible for that certificate.
@@ -16,11 +16,13 @@ None.
 10. Only `init` accepts a journal that has no count.
 11. Nobody is selected from a certificate while their declination stands on it.
 12. A reissue closes the old certificate and opens the new one together or not at all, even in a crash.
+13. A change of title moves nobody on any register, and alters no certificate's names, status or allowed selections.
 
 ## Other rules
 - Ids are ASCII letters, digits and `- _ . /`. They're compared as text, so case matters and `c10` comes before `c2`.
 - A candidate's id belongs to one register, so being selected from one doesn't affect another. A certificate's id is never used twice in a journal.
-- A score is zero or more, with at most two decimal places. A name or a reason is one line that isn't blank, and invisible characters count as blank.
+- A score is zero or more, with at most two decimal places. A name, a title or a reason is one line that isn't blank, and invisible characters count as blank.
+- A register may be given any title but exactly the one that it has, where case and spaces count. It may be an earlier one, or another register's. The register keeps its place in `registers`.
 - The score that staff enter is final, so no preference points are added. All categories of preference rank alike. Other ties go to the earlier date of application, and then to the id.
 - A certificate has fewer names than were asked for if the register has too few to certify, and it can't be issued or reissued with none.
 - A candidate may be on several open certificates, and can't be selected from the others after leaving the register.
@@ -34,6 +36,7 @@ None.
 - A reissue is to the same manager, from the register as it is then, and needs no declination. It inherits every declination that stands on the old certificate, including inherited ones, but no objection or approval. It leaves those candidates out even if they were added again with other details. A plain issue inherits nothing.
 - By default a reissue asks for as many names as the old certificate did, or for as many as that has if the number wasn't recorded.
 - An open certificate's status gives those of its own names whose declinations stand, in rank order.
+- A history's first line has the register's title as it is now if the certificate is open, and otherwise as it was at the closing.
 - A history begins with the strikes of rule 8 and the declinations that the certificate inherited, together in the journal's order and however old. A declination is listed whatever the candidate's rank, and even if it's withdrawn after the issue, with the time, certificate and reason with which it was recorded. A strike has the entry as it was when struck. Being put back means being added to that register with the same score, category of preference and date of application, under any name. Only a selection from that register counts.
-- It then runs from the issue to the closing, with times in UTC. It includes strikes, selections elsewhere and any add, which it calls a restoration, of the certificate's names and of those whose strikes or inherited declinations it lists. It leaves out refused commands.
+- It then runs from the issue to the closing, with times in UTC. It includes strikes, selections elsewhere and any add, which it calls a restoration, of the certificate's names and of those whose strikes or inherited declinations it lists. It includes each change of its register's title in that time, with the old and the new. It leaves out refused commands.
 - An entry that can't be read, or that the rules refuse, stops every command as damage does.
