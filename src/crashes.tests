@@ -20,6 +20,7 @@ const state: List<Text> = ["data registers", "data list clerk", "data certificat
 
 table Write | arguments: Str {
   create    | "data create typist --title Typist"
+  retitle   | "data retitle clerk --title Assistant"
   add       | "data add clerk eve --name Eve --score 99 --applied 2026-11-05"
   strike    | "data strike clerk ann --reason Moved"
   issue     | "data issue clerk c3 --to Gray"
@@ -83,6 +84,8 @@ test "two commands at once act as if one ran after the other" with scenarios {
     ("data reissue c1 c3", "data reissue c1 c4"),
     ("data select c2 cal", "data approve c2 bob --by Hale --reason Confirmed"),
     ("data issue clerk c3 --to Gray", "data strike clerk ann --reason Moved"),
+    ("data retitle clerk --title Assistant", "data retitle clerk --title Assistant"),
+    ("data retitle clerk --title Assistant", "data retitle clerk --title Aide"),
     ("data select c1 ann", "data list clerk"),
     ("data list clerk", "data select c1 ann"),
     ("data init", "data select c1 ann"),
@@ -203,6 +206,19 @@ const reports: List<Text> = state + ["data certificates --open", "data history c
 
 // Returns every file on the machine.
 fn all_files() -> Map<Text, List<u8>> { scenarios.main_host().edit_disk((edit disk) => disk.files) }
+
+test "a change of title survives a power loss, and one that's refused changes no file"
+    with scenarios {
+  with_two_certificates(() => {
+    _ = run("retitle clerk --title Assistant")
+    files = all_files()
+    expect run_command("data retitle {each("clerk", "typist")} --title Assistant").exit_code == 1
+    expect all_files() == files
+
+    scenarios.power_loss()
+    expect run("registers") == "Register  Eligibles  Title\nclerk             4  Assistant\n"
+  })
+}
 
 // Opening a log tidies it, so most of these would be changed by a check that came too late.
 type Harm = intact | cut_short | emptied | overwritten | first_file_gone | second_file_gone

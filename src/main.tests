@@ -335,6 +335,7 @@ test "no option takes text that prints as nothing" with scenarios {
   with_clerks(() => {
     for command in [
       "create typist --title",
+      "retitle clerk --title",
       "add clerk eve --score 90 --applied 2026-11-05 --name",
       "issue clerk c1 --to",
       "object c1 bob --reason",

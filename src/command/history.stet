@@ -3,19 +3,20 @@
 import zone
 import rules/certificate { Certificate }
 import rules/changes { Change }
-import rules/fields { CandidateId, CertificateId, RegisterId }
+import rules/fields { CandidateId, CertificateId, Line, RegisterId }
 import rules/office { Office }
 import storage/journal { Entry }
 import ./declinations { Declination }
 import ./reports
 import ./strikes { Strike }
 
-pub fn report(office: Office, entries: [Entry], id: CertificateId) -> Text {
-  proved require office.changes == entries.map(entry => entry.change)
+pub fn report(office: Office, all_entries: [Entry], id: CertificateId) -> Text {
+  proved require office.changes == all_entries.map(entry => entry.change)
 
   certificate = office.certificate(id)
-  var text =
-    "Certificate {id} from {certificate.register} ({office.register(certificate.register).title})\n"
+  entries = until_closed(all_entries, id)
+  title = title_after(entries, certificate.register)
+  var text = "Certificate {id} from {certificate.register} ({title})\n"
   text.add("Status: {reports.status(office, id)}\n\n{reports.standings(certificate.names)}\n")
 
   issued = entries.find_where(entry => entry.change.issued() is some(each) and each.id == id)
@@ -41,10 +42,27 @@ pub fn report(office: Office, entries: [Entry], id: CertificateId) -> Text {
   for entry in entries[issued..] {
     event = describe(office, certificate, followed, entry.change) else continue
     text.add(line(entry.at, event))
-    if entry.change is :close(closed, _) | :reissue(closed, _, _) and closed == id { break }
   }
 
   text
+}
+
+// A closed certificate's history never changes, so nothing that's recorded later may bear on it,
+// not even a new title.
+fn until_closed(entries: [Entry], id: CertificateId) -> [Entry] {
+  closing = entries.find_where(entry => {
+    entry.change is :close(closed, _) | :reissue(closed, _, _) and closed == id
+  })
+
+  if closing is some(position) { entries[..position + 1] } else { entries }
+}
+
+fn title_after(entries: [Entry], register: RegisterId) -> Line {
+  for entry in reverse entries {
+    if entry.change is :create(id, title) | :retitle(id, title) and id == register { return title }
+  }
+
+  panic("a register is created before it's used")
 }
 
 fn line(at: Moment, event: Str) -> Text { "{zone.format("%Y-%m-%d %H:%M:%S", at)} UTC  {event}\n" }
@@ -103,6 +121,7 @@ fn describe(
       | :close(_, _)
       | :decline(_, _, _)
       | :reconsider(_, _, _)
-      | :reissue(_, _, _) => none
+      | :reissue(_, _, _)
+      | :retitle(_, _) => none
   }
 }

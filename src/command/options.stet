@@ -16,7 +16,8 @@ pub data Options {
 
 pub type Command =
   | init  // start a journal in DIR
-  | create(register: RegisterId, Create)  // start a register
+  | create(register: RegisterId, Titled)  // start a register
+  | retitle(register: RegisterId, Titled)  // change a register's title
   | add(register: RegisterId, candidate: CandidateId, Add)  // put a candidate on a register
   | strike(register: RegisterId, candidate: CandidateId, Why)  // take a candidate off a register
   | issue(register: RegisterId, certificate: CertificateId, Issue)  // certify the top names
@@ -42,7 +43,7 @@ fn is_visible(text: Str) -> Bool {
   text.chars.any(c => not c.is_space() and not unicode.is_default_ignorable(c))
 }
 
-pub data Create {
+pub data Titled {
   title: Words,  // the examination or the position
 }
 

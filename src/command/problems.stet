@@ -46,6 +46,7 @@ pub fn explain(refusal: Refusal) -> Text {
   match refusal {
     :no_such_register(id) => "there's no register {id}"
     :register_exists(id) => "register {id} already exists"
+    :same_title(id) => "register {id} already has that title"
     :already_on_register(id) => "{id} is already on the register"
     :not_on_register(id) => "{id} isn't on the register"
     :register_is_empty(id) => "register {id} has nobody to certify"

@@ -11,6 +11,7 @@ import storage/journal { Entry }
 pub fn confirmation(change: Change) -> Text {
   match change {
     :create(register, _) => "Created register {register}.\n"
+    :retitle(register, title) => "Changed the title of register {register} to {title}.\n"
     :add(register, eligible) => "Added {eligible.id} to {register}.\n"
     :strike(register, candidate, _) => "Struck {candidate} from {register}.\n"
     :issue(certificate) => issue_text(certificate)

@@ -10,7 +10,7 @@ import server/wal
 import storage/journal { JournalError }
 import storage/tally
 import ./history
-import ./options { Command, Create, Rule, Why }
+import ./options { Command, Rule, Titled, Why }
 import ./problems
 import ./reports
 
@@ -48,7 +48,8 @@ spec fn is_change(command: Command) -> Bool {
 // Returns whether this is the change that the command asks of this office.
 spec fn asks_for(command: Command, office: Office, change: Change) -> Bool {
   match change {
-    :create(register, title) => command == :create(register, Create { title })
+    :create(register, title) => command == :create(register, Titled { title })
+    :retitle(register, title) => command == :retitle(register, Titled { title })
     :add(register, eligible) => command is :add(to, id, given)
       and (to, id, given.name) == (register, eligible.id, eligible.name)
       and (given.score, given.applied, given.preference)
@@ -112,6 +113,7 @@ fn perform(folder: Path, command: Command) -> Text {
       "The journal is ready.\n"
     }
     :create(register, create) => save(folder, :create(register, create.title))
+    :retitle(register, retitle) => save(folder, :retitle(register, retitle.title))
     :add(register, id, add) => {
       eligible = Eligible {
         id,

@@ -18,6 +18,7 @@ pub type Change =
   | decline(certificate: CertificateId, candidate: CandidateId, reason: Line)
   | reconsider(certificate: CertificateId, candidate: CandidateId, reason: Line)
   | reissue(cancelled: CertificateId, reason: Line, replacement: Certificate)
+  | retitle(register: RegisterId, title: Line)
 
 // Returns the certificate that this change opens, if it opens one.
 pub fn Change.issued(self) -> read Certificate? {
@@ -27,6 +28,7 @@ pub fn Change.issued(self) -> read Certificate? {
 pub type Refusal =
   | no_such_register(RegisterId)
   | register_exists(RegisterId)
+  | same_title(RegisterId)
   | already_on_register(CandidateId)
   | not_on_register(CandidateId)
   | register_is_empty(RegisterId)

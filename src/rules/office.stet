@@ -217,6 +217,7 @@ pub fn Office.apply(edit self, change: Change) fails Refusal {
     :decline(id, candidate, reason) => @decline(id, candidate, reason)
     :reconsider(id, candidate, reason) => @reconsider(id, candidate, reason)
     :reissue(id, reason, replacement) => @reissue(id, reason, replacement)
+    :retitle(register, title) => @retitle(register, title)
   }
 }
 
@@ -224,6 +225,12 @@ fn Office.create(edit self, id: RegisterId, title: Line) {
   if @registers.has(id) { fail Refusal.register_exists(id) }
   @registers[id] = Register.new(title)
   @changes = proof_only(@changes + [Change.create(id, title)])
+}
+
+fn Office.retitle(edit self, id: RegisterId, title: Line) {
+  if @register(id).title == title { fail Refusal.same_title(id) }
+  @registers[id].retitle(title)
+  @changes = proof_only(@changes + [Change.retitle(id, title)])
 }
 
 fn Office.add(edit self, id: RegisterId, eligible: Eligible) {

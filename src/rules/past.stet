@@ -7,10 +7,10 @@ import ./changes { Change }
 import ./fields { CandidateId, CertificateId, Line, RegisterId }
 import ./ranking { Eligible }
 
-internal spec fn title(changes: [Change], register: RegisterId) -> Line? {
+pub spec fn title(changes: [Change], register: RegisterId) -> Line? {
   last = changes.last() else return none
   match last {
-    :create(id, given) if id == register => given
+    :create(id, given) | :retitle(id, given) if id == register => given
     else => title(changes[..changes.size - 1], register)
   }
 }

@@ -10,6 +10,8 @@ pub type Register { pub readonly title: Line, pub readonly eligibles: Map<Candid
 
 internal fn Register.new(title: Line) -> Register { Register { title, eligibles: Map() } }
 
+internal fn Register.retitle(edit self, title: Line) { @title = title }
+
 internal fn Register.add(edit self, eligible: Eligible) { @eligibles[eligible.id] = eligible }
 
 internal fn Register.remove(edit self, ids: [CandidateId]) {

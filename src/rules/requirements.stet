@@ -57,6 +57,7 @@ pub spec fn Office.allows(self, change: Change) -> Bool {
       and not @open[id].declined.has(candidate)
     :reconsider(id, candidate, _) => @open.has(id) and @open[id].declined.has(candidate)
     :reissue(id, _, replacement) => @open.has(id) and @allows_issue(replacement)
+    :retitle(register, title) => @title(register) is some(was) and was != title
   }
 }
 
@@ -78,7 +79,7 @@ spec fn Office.allows_selection(self, from: OpenCertificate, chosen: [CandidateI
 
 spec fn Office.register_changed_by(self, change: Change) -> RegisterId? {
   match change {
-    :create(id, _) | :add(id, _) | :strike(id, _, _) => id
+    :create(id, _) | :add(id, _) | :strike(id, _, _) | :retitle(id, _) => id
     :close(id, :selected(_)) if @open.has(id) => @open[id].certificate.register
     :issue(_)
       | :object(_, _, _)
@@ -99,7 +100,7 @@ spec fn changes_certificate(change: Change, certificate: CertificateId) -> Bool 
       | :decline(id, _, _)
       | :reconsider(id, _, _) => id == certificate
     :reissue(id, _, replacement) => id == certificate or replacement.id == certificate
-    :create(_, _) | :add(_, _) | :strike(_, _, _) => false
+    :create(_, _) | :add(_, _) | :strike(_, _, _) | :retitle(_, _) => false
   }
 }
 
@@ -116,7 +117,8 @@ spec fn moves(change: Change, candidate: CandidateId) -> Bool {
       | :close(_, _)
       | :decline(_, _, _)
       | :reconsider(_, _, _)
-      | :reissue(_, _, _) => false
+      | :reissue(_, _, _)
+      | :retitle(_, _) => false
   }
 }
 

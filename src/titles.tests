@@ -1,0 +1,96 @@
+// Changes of title, through the real command. The register ranks Ann, Bob (a veteran), Cal and Dee.
+import server/scenarios { run_command }
+import ./main
+import ./sessions { bob_is_passed_over, expect_refusal, run, run_all, set_up_clerks }
+
+fn with_clerks(scene: fn()) {
+  scenarios.run(main.main, autostart: false, () => {
+    set_up_clerks()
+    scene()
+  })
+}
+
+fn heading(id: Str) -> Text { run("history {id}").lines()[0] }
+
+test "a register is given a new title, but not a blank one or the one that it has" with scenarios {
+  scenarios.run(main.main, autostart: false, () => {
+    expect run("init") == "The journal is ready.\n"
+    expect run("create clerk --title 'Clerk II'") == "Created register clerk.\n"
+    expect run("add clerk ann --name 'Ann Ash' --score 95 --applied 2026-11-04")
+      == "Added ann to clerk.\n"
+    expect run("retitle clerk --title 'Office Assistant II'")
+      == "Changed the title of register clerk to Office Assistant II.\n"
+
+    expect_refusal(
+      "retitle clerk --title 'Office Assistant II'",
+      "register clerk already has that title",
+    )
+
+    expect_refusal("retitle typist --title 'Typist I'", "there's no register typist")
+    blank = run_command("data retitle clerk --title ' '")
+    expect blank.exit_code == 2 and blank.stdout == "" and blank.stderr.contains("blank")
+    expect run_command("data retitle clerk").exit_code == 2
+    expect run_command("data retitle clerk --title 'Clerk\nForged'").exit_code == 2
+    expect run("registers")
+      == "Register  Eligibles  Title\nclerk             1  Office Assistant II\n"
+  })
+}
+
+test "a title may differ only in case or spaces, be an earlier one, or be another register's"
+    with scenarios {
+  with_clerks(() => {
+    run_all(["create typist --title Typist", "create aide --title Aide"])
+    for title in ["clerk II", "Clerk  II", " Clerk II", "Clerk II", "Clerk II ", "Typist"] {
+      expect run("retitle clerk --title '{title}'")
+        == "Changed the title of register clerk to {title}.\n"
+    }
+
+    expect run("registers") == """
+      Register  Eligibles  Title
+      clerk             4  Typist
+      typist            0  Typist
+      aide              0  Aide
+
+      """
+  })
+}
+
+test "a change of title moves nobody, and alters no certificate" with scenarios {
+  with_clerks(() => {
+    run_all([
+      "issue clerk c1 --to Gray",
+      "decline c1 ann --reason Busy",
+      "object c1 bob --reason Unlicensed",
+    ])
+
+    before = [run("list clerk"), run("certificates")]
+    _ = run("retitle clerk --title Assistant")
+    expect [run("list clerk"), run("certificates")] == before
+    expect_refusal("select c1 ann", "ann has declined the certificate")
+    expect_refusal("select c1 cal", bob_is_passed_over)
+    run_all(["approve c1 bob --by Hale --reason Confirmed", "select c1 cal"])
+  })
+}
+
+test "a history has the latest title until its certificate is closed, and then never changes"
+    with scenarios {
+  closing = each("select c1 ann", "return c1 --reason R", "cancel c1 --reason R", "reissue c1 c3")
+  with_clerks(() => {
+    run_all([
+      "issue clerk c1 --to Gray",
+      "issue clerk c2 --to Moss",
+      "retitle clerk --title Assistant",
+      "create typist --title Typist",
+      "retitle typist --title 'Typist I'",
+    ])
+
+    expect heading("c1") == "Certificate c1 from clerk (Assistant)"
+    _ = run(closing)
+    at_closing = run("history c1")
+
+    _ = run("retitle clerk --title Aide")
+    expect run("history c1") == at_closing
+    expect heading("c1") == "Certificate c1 from clerk (Assistant)"
+    expect heading("c2") == "Certificate c2 from clerk (Aide)"
+  })
+}
