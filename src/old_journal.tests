@@ -69,3 +69,13 @@ test "an old certificate is reissued with as many names as it has" with scenario
     expect ids_in(run("reissue c1 c2")) == "bob dee"
   })
 }
+
+test "an old register can be retitled" with scenarios {
+  with_old_journal(() => {
+    _ = run("retitle clerk --title 'Office Assistant II'")
+    printed = run("history c1")
+    expect printed.starts_with("Certificate c1 from clerk (Office Assistant II)\n")
+    expect events_in(printed)
+      == ["Issued to Gray", "Register retitled from Clerk II to Office Assistant II"]
+  })
+}

@@ -1,7 +1,7 @@
 // Changes of title, through the real command. The register ranks Ann, Bob (a veteran), Cal and Dee.
 import server/scenarios { run_command }
 import ./main
-import ./sessions { bob_is_passed_over, expect_refusal, run, run_all, set_up_clerks }
+import ./sessions { bob_is_passed_over, events_in, expect_refusal, run, run_all, set_up_clerks }
 
 fn with_clerks(scene: fn()) {
   scenarios.run(main.main, autostart: false, () => {
@@ -92,5 +92,51 @@ test "a history has the latest title until its certificate is closed, and then n
     expect run("history c1") == at_closing
     expect heading("c1") == "Certificate c1 from clerk (Assistant)"
     expect heading("c2") == "Certificate c2 from clerk (Aide)"
+  })
+}
+
+test "a history has each change of its register's title, from the issue to the closing"
+    with scenarios {
+  with_clerks(() => {
+    run_all([
+      "retitle clerk --title 'Clerk III'",
+      "create typist --title Typist",
+      "issue clerk c1 --to Gray --names 1",
+      "issue clerk c2 --to Moss",
+      "retitle typist --title 'Typist I'",
+      "retitle clerk --title 'Office Assistant II'",
+      "decline c1 ann --reason Busy",
+      "retitle clerk --title 'Clerk III'",
+      "reissue c1 c3",
+      "retitle clerk --title Aide",
+    ])
+
+    expect_refusal("retitle clerk --title Aide", "register clerk already has that title")
+    expect run("history c1") == """
+      Certificate c1 from clerk (Clerk III)
+      Status: cancelled (reissued as c3)
+
+      Rank  Id   Score  Preference  Applied     Name
+         1  ann  95.00  -           2026-11-04  Ann Ash
+
+      2027-03-01 11:00:00 UTC  Issued to Gray
+      2027-03-01 14:00:00 UTC  Register retitled from Clerk III to Office Assistant II
+      2027-03-01 15:00:00 UTC  Declination by ann: Busy
+      2027-03-01 16:00:00 UTC  Register retitled from Office Assistant II to Clerk III
+      2027-03-01 17:00:00 UTC  Closed: cancelled (reissued as c3)
+
+      """
+    expect events_in(run("history c2")) == [
+      "Issued to Moss",
+      "Register retitled from Clerk III to Office Assistant II",
+      "Register retitled from Office Assistant II to Clerk III",
+      "Register retitled from Clerk III to Aide",
+    ]
+
+    expect events_in(run("history c3")) == [
+      "Before the issue, ann declined certificate c1: Busy",
+      "Issued to Gray, in place of c1",
+      "Register retitled from Clerk III to Aide",
+    ]
   })
 }

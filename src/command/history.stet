@@ -39,8 +39,9 @@ pub fn report(office: Office, all_entries: [Entry], id: CertificateId) -> Text {
   earlier.sort_by_int(((position, _)) => position)
   for (position, event) in take earlier { text.add(line(entries[position].at, event)) }
 
-  for entry in entries[issued..] {
-    event = describe(office, certificate, followed, entry.change) else continue
+  for position in issued..entries.size {
+    entry = entries[position]
+    event = describe(office, certificate, followed, entries[..position], entry.change) else continue
     text.add(line(entry.at, event))
   }
 
@@ -57,6 +58,7 @@ fn until_closed(entries: [Entry], id: CertificateId) -> [Entry] {
   if closing is some(position) { entries[..position + 1] } else { entries }
 }
 
+// This only searches back to the register's latest title, so a history stays fast if it lists many.
 fn title_after(entries: [Entry], register: RegisterId) -> Line {
   for entry in reverse entries {
     if entry.change is :create(id, title) | :retitle(id, title) and id == register { return title }
@@ -79,11 +81,12 @@ fn describe_inherited(inherited: Declination) -> Text {
   "Before the issue, {candidate} declined certificate {certificate}: {reason}"
 }
 
-// Returns none if the change has no bearing on this certificate.
+// Returns none if the change has no bearing on this certificate. `before` are the earlier entries.
 fn describe(
   office: Office,
   certificate: Certificate,
   followed: Set<(RegisterId, CandidateId)>,
+  before: [Entry],
   change: Change,
 ) -> Text? {
   match change {
@@ -101,6 +104,8 @@ fn describe(
     :close(id, outcome) if id == certificate.id => "Closed: {reports.outcome_text(outcome)}"
     :reissue(id, reason, _) if id == certificate.id =>
       "Closed: {reports.outcome_text(:cancelled(reason))}"
+    :retitle(register, title) if register == certificate.register =>
+      "Register retitled from {title_after(before, register)} to {title}"
 
     // These say what became of those on the certificate, and of those who were struck or left out.
     :strike(register, candidate, reason) if followed.has((register, candidate)) =>

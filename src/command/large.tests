@@ -137,3 +137,30 @@ test "a long chain of reissues is replayed in time, and so are its reports" {
     expect office.draft_reissue(last.id, CertificateId("next"), none).issued()?.names == last.names
   })
 }
+
+// Every certificate is open throughout, and another register's changes come in between.
+test "many changes of title are replayed in time, and so is a history that lists them" {
+  typist = RegisterId("typist")
+  certificates = List.filled_by(size, n => Certificate {
+    id: CertificateId("c{n}"),
+    register: clerk,
+    manager: "Gray",
+    names: [person(n)],
+  })
+
+  var changes = [Change.create(clerk, "Clerk"), Change.create(typist, "Typist")]
+    + List.filled_by(size, n => Change.add(clerk, person(n)))
+    + certificates.map(certificate => Change.issue(certificate))
+  for n in 0..size {
+    changes.push(:retitle(clerk, "Clerk {n}"))
+    changes.push(:retitle(typist, "Typist {n}"))
+  }
+
+  session((edit office) => {
+    for change in changes { office.apply(change) }
+    entries = changes.map(change => Entry { at: Clock.now(), change })
+    printed = history.report(office, entries, certificates[0].id)
+    expect printed.count("Register retitled") == size
+    expect printed.ends_with("from Clerk {size - 2} to Clerk {size - 1}\n")
+  })
+}
