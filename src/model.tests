@@ -11,7 +11,15 @@ type Category = xp | cp
 data Details { is_high: Bool, category: Category?, is_early: Bool, is_renamed: Bool }
 type NameCount = Int where 1 <= it <= 5
 
+table Title | text: Str {
+  first     | "T"
+  lower     | "t"
+  spaced    | " T"
+  other     | "U"
+}
+
 type Step =
+  | retitle(Exam, Title)
   | add(Exam, Who, Details)
   | strike(Exam, Who)
   | issue(Exam, Number, NameCount)
@@ -50,6 +58,7 @@ data Declined { who: Who, number: Number, at: Int }
 
 data Paper {
   exam: Exam,
+  title: Title,
   count: NameCount,
   names: List<Person>,
   followed: List<Who>,
@@ -63,6 +72,7 @@ data Paper {
 
 data Model {
   now: Int = 0,
+  titles: [Title; 2] = [:first, :first],
   people: List<Person> = [],
   struck: List<Struck> = [],  // Each strike stays until that person is put back or selected.
   papers: Map<Number, Paper> = Map(),
@@ -80,6 +90,16 @@ fn Model.ranked(self, exam: Exam) -> List<Person> {
 fn Model.perform(edit self, step: Step) -> Bool {
   @now += 1
   match step {
+    :retitle(exam, title) => {
+      was = @titles[Int(exam)]
+      if was == title { return false }
+      @titles[Int(exam)] = title
+      for _, edit paper in @papers {
+        if paper.exam != exam or paper.closing is not none { continue }
+        paper.title = title
+        paper.events.push("Register retitled from {was.text} to {title.text}")
+      }
+    }
     :add(exam, who, details) => {
       if @has(exam, who) { return false }
       for _, paper in @papers {
@@ -192,6 +212,7 @@ fn Model.issue(
 
   @papers[number] = Paper {
     exam,
+    title: @titles[Int(exam)],
     count,
     names,
     followed: names.map(person => person.who)
@@ -258,6 +279,7 @@ fn Model.may_select(self, paper: Paper, chosen: [Who]) -> Bool {
 
 fn command_for(step: Step) -> Text {
   match step {
+    :retitle(exam, title) => "retitle {exam.name} --title '{title.text}'"
     :add(exam, who, details) => {
       preference = details.category.map(category => "--preference {category.name}") else ""
       entry = "--name {details.name()} --score {details.score()} --applied {details.applied()}"
@@ -298,11 +320,15 @@ fn rows_for(people: [Person]) -> List<Text> {
 fn expect_same_state(model: Model) {
   for exam in Exam.all {
     expect rows_in(run("list {exam.name}")) == rows_for(model.ranked(exam))
+    row = run("registers").lines()[1 + Int(exam)]
+    expect row.starts_with(exam.name)
+      and row.ends_with("{model.ranked(exam).size}  {model.titles[Int(exam)].text}")
   }
 
   for number, paper in model.papers {
     printed = run("history {number.name}")
-    expect printed.starts_with("Certificate {number.name} from {paper.exam.name} ")
+    expect printed.lines()[0]
+      == "Certificate {number.name} from {paper.exam.name} ({paper.title.text})"
     expect rows_in(printed) == rows_for(paper.names)
     expect events_in(printed) == paper.events
     expect printed.contains("Status: {paper.status()}\n")
@@ -423,6 +449,7 @@ test "a chain of reissues agrees with the model" (
   first_count: NameCount,
   counts: [NameCount?; 3],
   replies: [[Reply; 5]; 4],
+  titles: [Title; 4],
 ) with scenarios {
   var steps = Who.all.map(who => Step.add(:clerk, who, details[Int(who)]))
   steps.push(:issue(:clerk, :one, first_count))
@@ -432,6 +459,7 @@ test "a chain of reissues agrees with the model" (
     }
 
     steps += replies[link].map(reply => step_for(reply, number, details))
+    steps.push(:retitle(:clerk, titles[link]))
   }
 
   // This tries everyone on whichever certificate is left open.
