@@ -5,6 +5,7 @@ import rules/certificate { Certificate }
 import rules/changes { Change }
 import rules/fields { CandidateId, CertificateId, Line, RegisterId }
 import rules/office { Office }
+import rules/past
 import storage/journal { Entry }
 import ./declinations { Declination }
 import ./reports
@@ -60,7 +61,12 @@ fn until_closed(entries: [Entry], id: CertificateId) -> [Entry] {
 
 // This only searches back to the register's latest title, so a history stays fast if it lists many.
 fn title_after(entries: [Entry], register: RegisterId) -> Line {
-  for entry in reverse entries {
+  spec changes = entries.map(entry => entry.change)
+  claim past.title(changes, register) == result
+
+  for position, entry in reverse entries {
+    invariant past.title(changes, register) == past.title(changes[..position], register)
+
     if entry.change is :create(id, title) | :retitle(id, title) and id == register { return title }
   }
 

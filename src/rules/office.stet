@@ -196,6 +196,22 @@ pub fn Office.apply(edit self, change: Change) fails Refusal {
         and identical(@closed.get(id), (old @closed).get(id)))
   }
 
+  // A change of title gives the register that title. It moves nobody, and leaves every certificate
+  // and its allowed selections as they were.
+  claim if succeeds and change is :retitle(register, title) { @title(register) == title }
+  claim if change is :retitle(_, _) {
+    identical(@open, old @open)
+      and identical(@closed, old @closed)
+      and @registers.keys() == (old @registers).keys()
+      and every id, was in old @registers { identical(@registers[id].eligibles, was.eligibles) }
+  }
+
+  claim if change is :retitle(_, _) {
+    every id: CertificateId, outcome: Outcome {
+      @allows(:close(id, outcome)) == (old self).allows(:close(id, outcome))
+    }
+  }
+
   // An approval only comes from a ruling on that eligible, for that certificate.
   claim every id: CertificateId, candidate: CandidateId {
     if @is_approved(id, candidate) and not (old self).is_approved(id, candidate) {
