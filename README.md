@@ -20,6 +20,7 @@ Build it with `stet build -o tmp/eligibles`, and put that on your PATH. The firs
 | To | Use |
 |-|-|
 | Keep registers | `create`, `add`, `strike` |
+| Change a register's title | `retitle` |
 | Certify the top three names, or `--names N` | `issue` |
 | Pass over a preference eligible | `object`, and then `approve` or `deny` |
 | Record that one of the names doesn't want the job, or withdraw that | `decline`, `reconsider` |
@@ -40,7 +41,15 @@ Ann keeps her place on the register and on other certificates, but 2027-003 leav
 
 A history also lists each declination that the certificate inherited, and anyone who was struck, before the issue, from a place above its last name, unless they had been put back or selected by then. If the certificate has fewer names than were asked for, a strike from any place counts. Such a strike doesn't block a selection.
 
-Journals from before `reissue` still open, but their certificates don't record how many names were asked for. So they never count as having too few, and a reissue asks for as many as they have. **Once this version has saved a certificate or a declination, earlier versions report the journal as damaged.**
+To correct a register's title, or when the position is renamed:
+
+    eligibles data retitle clerk --title 'Office Assistant II'
+
+The new title appears in `registers`, and in the history of each open certificate, which also gets a line with the old title and the new. A closed certificate's history never changes, so it keeps the title that the register had at the closing.
+
+Journals from before `retitle` still open. **Once this version has saved a change of title, earlier versions report the journal as damaged.**
+
+Journals from before `reissue` open too, but their certificates don't record how many names were asked for. So they never count as having too few, and a reissue asks for as many as they have. **Once this version has saved a certificate or a declination, versions from before `reissue` report the journal as damaged.**
 
 | Exit code | Meaning | Was the change saved? |
 |-|-|-|
@@ -61,7 +70,7 @@ Damage stops every command with exit code 3. So does a journal that has lost con
 
 If journal.count is missing, every command but `init` exits with 3 and changes no file. Restore a backup, or run `init`, which warns, accepts the journal as it is and starts a new count. A journal from a version that kept no count needs that once. **After a restore, a missing count means that the copy may be incomplete,** and a certificate that was closed may be open again in it.
 
-Each command replays the whole journal. With 200,000 eligibles and 10,000 certificates, one takes under a second and about 200 MB at most, even for a history that lists 200,000 strikes, or if the certificates are one chain of reissues. The history of a certificate that names everyone takes about 300 MB. With a chain of 190,000 reissues, a report takes just over a second and about 500 MB.
+Each command replays the whole journal. With 200,000 eligibles and 10,000 certificates, one takes under a second and about 200 MB at most, even for a history that lists 200,000 strikes, or if the certificates are one chain of reissues, or after 200,000 changes of title. With a million of those, a history that lists them all takes under a second and about 400 MB. The history of a certificate that names everyone takes about 300 MB. With a chain of 190,000 reissues, a report takes just over a second and about 500 MB.
 
 ## What's proved
 - No certificate is closed by selecting a nonveteran over a preference eligible on it who stands higher, or has an equal or higher score, unless an objection to that eligible was approved. An approval only comes from a ruling on that eligible for that certificate, and only the `approve` command saves one.
@@ -73,6 +82,8 @@ Each command replays the whole journal. With 200,000 eligibles and 10,000 certif
 - Whoever is selected was on the certificate and still on its register, and leaves that register.
 - The search for earlier strikes finds every one from the register whose entry stood above a certificate's last name, or in any place if that has fewer names than it records as asked for. It finds no other, and gives the oldest first. It leaves one out just when that candidate was later selected from the register, or added again with the same score, category and date. That a history searches the entries before its issue, and prints what's found, is only tested.
 - The search for inherited declinations finds every one that stands on a certificate, and no other, with the entry that recorded it. That a history searches for those of the certificate that it replaced, and prints them in the journal's order, is only tested.
+- A change of title gives the register that title, and is refused just when there's no such register or it already has it. It moves nobody, keeps the registers in their order, and alters no certificate's names, status or allowed selections.
+- The search for a register's title finds the latest one in the entries that it's given. That a history gives it those up to the closing, or those before a change of title for the old one, is only tested.
 - Every change that the rules allow is accepted, including every fair selection, and no other is. src/rules/requirements.stet spells those rules out.
 - A change leaves the other eligibles, registers and certificates alone. A refused one alters nothing and isn't written.
 - A command saves at most one change, which is the one that it was asked for, and a report saves none. A change is only confirmed after the log has accepted it. After exit code 1 the log wasn't given the change, and after 3 it either wasn't given it or said that it wasn't saved. Code 4 only comes once the log has been given it.
@@ -90,12 +101,12 @@ Ids, names, reasons and scores are checked at run time, as they're read from the
 
 ## What's only tested
 - That a command line is read correctly, and that each report and message is right, including what a history shows, and that a closed certificate's history never changes. Generated sessions on two registers are compared with a plain model.
-- That the log hands back what was saved, and that a change, such as a reissue, is saved wholly or not at all through kills, power losses and disk failures.
+- That the log hands back what was saved, and that a change, such as a reissue or a change of title, is saved wholly or not at all through kills, power losses and disk failures.
 - That a power loss doesn't undo what a report showed, unless the report gave a warning.
 - That damage and lost entries are reported, with advice that staff can follow, and that an entry which the rules refuse stops every command.
 - That a missing count gives exit code 3 and leaves every file as it was, and that `init` then keeps the entries.
-- That a large office stays fast, whatever its changes, and so does a history that follows many strikes or a long chain of reissues.
-- That a journal from before `reissue` opens, and that its open certificates can be declined and reissued.
+- That a large office stays fast, whatever its changes, and so does a history that follows many strikes, many changes of title or a long chain of reissues.
+- That a journal from before `reissue` opens, that its open certificates can be declined and reissued, and that its registers can be retitled.
 - That commands can run at once, that the journal is private, and which code lost output gives.
 
 ## Layout
