@@ -73,31 +73,42 @@ If journal.count is missing, every command but `init` exits with 3 and changes n
 Each command replays the whole journal. With 200,000 eligibles and 10,000 certificates, one takes under a second and about 200 MB at most, even for a history that lists 200,000 strikes, or if the certificates are one chain of reissues, or after 200,000 changes of title. With a million of those, a history that lists them all takes under a second and about 400 MB. The history of a certificate that names everyone takes about 300 MB. With a chain of 190,000 reissues, a report takes just over a second and about 500 MB.
 
 ## What's proved
-- No certificate is closed by selecting a nonveteran over a preference eligible on it who stands higher, or has an equal or higher score, unless an objection to that eligible was approved. An approval only comes from a ruling on that eligible for that certificate, and only the `approve` command saves one.
+Ranking and selections:
 - A higher score stands higher, and a preference eligible stands above a nonveteran with an equal score. Other ties go to the earlier application and then the id, so two candidates never tie.
-- Every certificate that a command saves has the top names of its register as that stands just then, in order. An issue skips nobody, and a reissue just those whose declinations stood on the old certificate. It has as many as were asked for, or all who are left if there are fewer.
-- A reissue is one change, which cancels the old certificate and opens the new one, from the same register and to the same manager. The new one inherits every declination that stood, and no objection or approval. A plain issue inherits nothing.
-- Nobody is selected from a certificate while their declination stands on it. One stands from when it's recorded until it's withdrawn, through any chain of reissues.
-- An open certificate keeps its names, and stops being open only by being closed. It can always be returned or cancelled, and once it's closed it never changes.
+- No nonveteran is selected over a higher-standing preference eligible on the same certificate, unless an objection to that eligible was approved. This doesn't protect anyone who isn't among the certificate's names.
+- An approval only comes from the `approve` command, for that eligible on that certificate.
 - Whoever is selected was on the certificate and still on its register, and leaves that register.
-- The search for earlier strikes finds every one from the register whose entry stood above a certificate's last name, or in any place if that has fewer names than it records as asked for. It finds no other, and gives the oldest first. It leaves one out just when that candidate was later selected from the register, or added again with the same score, category and date. That a history searches the entries before its issue, and prints what's found, is only tested.
-- The search for inherited declinations finds every one that stands on a certificate, and no other, with the entry that recorded it. That a history searches for those of the certificate that it replaced, and prints them in the journal's order, is only tested.
-- A change of title gives the register that title, and is refused just when there's no such register or it already has it. It moves nobody, keeps the registers in their order, and alters no certificate's names, status or allowed selections.
-- The search for a register's title finds the latest one in the entries that it's given. That a history gives it those up to the closing, or those before a change of title for the old one, is only tested.
-- Every change that the rules allow is accepted, including every fair selection, and no other is. src/rules/requirements.stet spells those rules out.
-- A change leaves the other eligibles, registers and certificates alone. A refused one alters nothing and isn't written.
-- A command saves at most one change, which is the one that it was asked for, and a report saves none. A change is only confirmed after the log has accepted it. After exit code 1 the log wasn't given the change, and after 3 it either wasn't given it or said that it wasn't saved. Code 4 only comes once the log has been given it.
-- No command but `init` succeeds, opens the log to write or saves a count, unless it has first loaded one from a file. That the file is this journal's count is only tested.
-- Commands only open the log and add to it. None checkpoints it, which would erase its entries.
-- Replay accepts every entry that a session saved, and gives the same register order and certificate states, provided that the log hands back the records that it was given, in order.
+- Nobody is selected from a certificate while their declination stands on it. A declination stands until it's withdrawn, through any chain of reissues.
+
+Certificates:
+- A new certificate has the top names of its register at that moment, in order. It has as many as were asked for, or all who are left if there are fewer. An issue skips nobody, and a reissue skips just those whose declinations stood on the old certificate.
+- A reissue is one change, which cancels the old certificate and opens the new one, from the same register and to the same manager. The new one inherits every declination that stood, and no objection or approval. A plain issue inherits nothing.
+- An open certificate keeps its names, and stays open until staff close it. The rules always let it be returned or cancelled. Once it's closed, its names, rulings and outcome never change.
+
+Changes:
+- The rules accept every allowed change, including every fair selection, and no other. src/rules/requirements.stet spells out what's allowed.
+- A change leaves the other eligibles, registers and certificates alone. A refused change alters none of them, and isn't written to the journal.
+- A change of title gives the register that title, and is refused just when there's no such register or it already has that title. It moves nobody, keeps the registers in their order, and alters no certificate's names, status or allowed selections.
+
+Histories, where only three searches of the journal are proved. That a history searches the right entries, and prints what's found, is only tested.
+- The search for strikes finds just those that took someone on that register from a place above the certificate's last name, oldest first. Any place counts if the certificate records that more names were asked for than it has. It leaves a strike out just when the candidate was later selected from that register, or added again with the same score, category and date.
+- The search for declinations finds just those that stand on a certificate, each with the entry that recorded it.
+- The search for a register's title finds the latest one.
+
+The journal, whose entries are stored by a library, server/wal, called "the log" here:
+- A command saves at most one change, which is the one that it was asked for. A report saves none.
+- A change is only confirmed after the log has accepted it. After exit code 1 the log wasn't given the change. After 3 it either wasn't given it, or said that it wasn't saved. Code 4 only comes once the log has been given it.
+- Without a count of the entries, no command but `init` succeeds, opens the log to write or saves a new count. That the count is read from journal.count, and that it catches lost entries, is only tested.
+- No command asks the log to erase entries. The log itself may remove a damaged or unfinished end when it's opened, even by a command that's then refused.
+- Replay gives the same register order and certificate states that the original session held, provided that the log hands back what it was given, in order.
 
 ## Where the proofs stop
-- **At the log.** They take server/wal's word for what was saved. They say nothing of crashes, damage, or other commands that run at the same time. Nor do they show that a sound journal can always be used, so a wrong exit code 3 is left to the tests.
-- **At this version.** Replay checks that a certificate's names were on the register, but not that they were its top. Nor does it check a reissue's register, its manager or whom it leaves out. So those rules don't cover a journal that some other program wrote.
-- **At the command line and the output.** They begin with a command that has been parsed, and don't cover what's printed.
-- **At a panic.** They don't rule one out, or running out of memory.
+- **At the log.** They take its word for what was saved. They say nothing of crashes, damage, or commands that run at the same time. Nor do they rule out exit code 3 for a sound journal.
+- **At journals that another program wrote.** Replay checks that a certificate's names were on the register, but not that they were its top. Nor does it check a reissue's register, its manager or whom it leaves out.
+- **At the command line and the output.** They don't cover how a command is read, or anything that's printed, such as the list of open certificates.
+- **At a bug that stops the program.** They don't rule out a panic, or running out of memory.
 
-Ids, names, reasons and scores are checked at run time, as they're read from the command line or the journal.
+Ids, names, titles, reasons and scores are checked at run time, as they're read from the command line or the journal.
 
 ## What's only tested
 - That a command line is read correctly, and that each report and message is right, including what a history shows, and that a closed certificate's history never changes. Generated sessions on two registers are compared with a plain model.
