@@ -49,3 +49,71 @@ test "after ten seconds a command says why it's waiting, once, and goes on waiti
     expect waiter.wait_for_exit(1s) == 0 and waiter.stderr() == notice
   })
 }
+
+// `longest` is how long it may take once it has its turn. A change may have a log to mend first.
+table Kind | longest: Duration {
+  report   | 60ms
+  change   | 300ms
+  init     | 300ms
+}
+
+type Ticks = Int where 0 <= it <= 5
+data Arrival { kind: Kind, after: Ticks, killed_after: Ticks?, clock_goes_back: Bool }
+data Visit { kind: Kind, process: HostProcess, start: Int, kill_at: Int?, end: Int? = none }
+
+const tick = 10ms
+
+// Runs the commands as they arrive, and notes the tick at which each starts and ends. The nth
+// change creates the register rn.
+fn visits_for(arrivals: [Arrival]) -> List<Visit> {
+  var visits = List<Visit>(), now = 0
+  while visits.size < arrivals.size or visits.any(visit => visit.end is none) {
+    expect tick * now < 10s
+    if arrivals.get(visits.size) is some(next)
+        and now >= (visits.last()?.start else 0) + next.after {
+      if next.clock_goes_back { scenarios.move_clock(-1h) }
+      process = start_command(match next.kind {
+        :report => "data registers"
+        :change => "data create r{visits.size} --title T"
+        :init => "data init"
+      })
+
+      kill_at = next.killed_after.map(ticks => now + 1 + 3 * ticks)
+      visits.push(Visit { kind: next.kind, process, start: now, kill_at })
+    }
+
+    scenarios.wait(tick)
+    now += 1
+    for edit visit in visits {
+      if visit.end is not none { continue }
+      if visit.kill_at == now { visit.process.signal(:kill) }
+      if visit.kill_at == now or visit.process.exit_code() is not none { visit.end = now }
+    }
+  }
+
+  visits
+}
+
+fn Visit.ended(self) -> Int { @end else panic("every command was waited for") }
+
+test "however commands arrive or are killed, each waits for just the earlier ones in its way" (
+  arrivals: [Arrival; 10],
+) with scenarios {
+  with_slow_disk(() => {
+    visits = visits_for(arrivals)
+    for index, visit in visits {
+      in_its_way = visits[..index].filter(other => other.kind != :report or visit.kind != :report)
+      turn = max(visit.start, in_its_way.map(other => other.ended()).max() else 0)
+      expect tick * (visit.ended() - turn) <= visit.kind.longest
+      if visit.kill_at == visit.end { continue }
+      expect visit.process.exit_code() == 0 and visit.ended() > turn
+
+      // A report shows no later change, and each earlier one unless that was killed.
+      if visit.kind != :report { continue }
+      for n, other in visits {
+        if other.kind != :change or (n < index and other.kill_at == other.end) { continue }
+        expect visit.process.stdout().contains("\nr{n} ") == (n < index)
+      }
+    }
+  })
+}
