@@ -17,6 +17,7 @@
 11. Nobody is selected from a certificate while their declination stands on it.
 12. A reissue closes the old certificate and opens the new one together or not at all, even in a crash.
 13. A change of title moves nobody on any register, and alters no certificate's names, status or allowed selections.
+14. No stream of reports can keep a change waiting, and no report shows a change that's still being saved.
 
 ## Other rules
 - Ids are ASCII letters, digits and `- _ . /`. They're compared as text, so case matters and `c10` comes before `c2`.
@@ -39,4 +40,5 @@
 - A history's first line has the register's title as it is now if the certificate is open, and otherwise as it was at the closing.
 - A history begins with the strikes of rule 8 and the declinations that the certificate inherited, together in the journal's order and however old. A declination is listed whatever the candidate's rank, and even if it's withdrawn after the issue, with the time, certificate and reason with which it was recorded. A strike has the entry as it was when struck. Being put back means being added to that register with the same score, category of preference and date of application, under any name. Only a selection from that register counts.
 - It then runs from the issue to the closing, with times in UTC. It includes strikes, selections elsewhere and any add, which it calls a restoration, of the certificate's names and of those whose strikes or inherited declinations it lists. It includes each change of its register's title in that time, with the old and the new. It leaves out refused commands.
+- `init` waits for its turn as a change does. A command says just once, on standard error, that it's waiting.
 - An entry that can't be read, or that the rules refuse, stops every command as damage does.

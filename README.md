@@ -64,7 +64,9 @@ Journals from before `reissue` open too, but their certificates don't record how
 
 After a "perhaps" or a crash, check whether the change is there. If the report warns that the last change was interrupted, run `init`, which makes sure that it lasts. `history` prints a certificate's names again. Staff choose each certificate's id, so repeating an `issue` or a `reissue` can't make a second one.
 
-Commands may run at the same time, and take turns. The journal's files belong to the account that ran `init`, and no other may read them. To back up, copy the whole folder while no command is running.
+Commands may run at the same time, and take turns in the order in which they ask. Reports run side by side, and a change waits for those that came before it, but not for later ones. A command that has waited ten seconds says that another is using the journal, and goes on waiting. A killed command holds nobody up, though a suspended one does. They queue by means of journal.queue, an empty file that `init` or the next change makes if it's missing.
+
+The journal's files belong to the account that ran `init`, and no other may read them. To back up, copy the whole folder while no command is running.
 
 Damage stops every command with exit code 3. So does a journal that has lost confirmed entries, as a copy that was cut short may have: the file journal.count says how many there should be. Restore a backup if you can: put the damaged folder aside, copy the whole backup into its place, and make any later changes again. If you can't, and the message is about journal.count or the number of entries, remove journal.count, run `init` and make any lost changes again. If it says that journal.0 or journal.1 can't be replayed, no command can mend that, so keep the folder unchanged for an expert.
 
@@ -118,7 +120,8 @@ Ids, names, titles, reasons and scores are checked at run time, as they're read 
 - That a missing count gives exit code 3 and leaves every file as it was, and that `init` then keeps the entries.
 - That a large office stays fast, whatever its changes, and so does a history that follows many strikes, many changes of title or a long chain of reissues.
 - That a journal from before `reissue` opens, that its open certificates can be declined and reissued, and that its registers can be retitled.
-- That commands can run at once, that the journal is private, and which code lost output gives.
+- That commands can run at once, that each waits for just the earlier ones in its way, even if some are killed, and that no report shows a change that's still being saved.
+- That the journal is private, and which code lost output gives.
 
 ## Layout
 src/rules has the ranking and the certificates, and does no input or output. Its requirements.stet and past.stet are only for proofs. src/storage has the journal, and src/command the staff command. NOTES.md has the open questions and the smaller rules.

@@ -252,6 +252,7 @@ test "with no tally, every command but init is refused and changes no file" with
   with_two_certificates(() => {
     harm_log(harm)
     scenarios.remove_file("data/journal.count")
+    if each(false, true) { scenarios.remove_file("data/journal.queue") }
     files = all_files()
     for command in Write.all.map(write => Text(write.arguments)) + reports + others {
       expect run_command(command) == CommandResult { exit_code: 3, stderr: no_count }

@@ -7,6 +7,7 @@ import rules/office { Office }
 import server/wal
 import storage/journal
 import storage/tally
+import storage/turns
 
 // Whichever command saves a certificate, it has the top of its register as that stands just then.
 // `Office.apply` doesn't check this, so that replay never has to rank a register.
@@ -35,10 +36,11 @@ claim never uses Office.apply except [journal.apply_and_save, journal.replay]
 // Nothing else changes a file. A checkpoint, above all, would erase entries that an appeal needs.
 claim never uses files except [
   files.read,
-  io.lock,
   io.make_private_folders,
   io.sync_all,
   tally.save,
+  turns.make_queue,
+  turns.wait_for,
   wal.BlockingLog.append,
   wal.open_blocking,
 ]

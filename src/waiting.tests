@@ -20,8 +20,10 @@ fn start(command: Str) -> HostProcess {
   process
 }
 
+// A journal from an earlier version has no queue until its first change.
 test "a change doesn't wait for the reports that start after it" with scenarios {
   with_slow_disk(() => {
+    if each(false, true) { scenarios.remove_file("data/journal.queue") }
     var reports = List.filled_by(4, _ => start("history c1"))
     change = start("retitle clerk --title Assistant")
     for _ in 0..30 { reports.push(start("history c1")) }
@@ -34,11 +36,23 @@ test "a change doesn't wait for the reports that start after it" with scenarios 
   })
 }
 
+test "a report makes no file, even if there's no queue" with scenarios {
+  with_slow_disk(() => {
+    if each(false, true) { scenarios.remove_file("data/journal.queue") }
+    names = scenarios.main_host().edit_disk((edit disk) => disk.files.keys())
+    _ = run("history c1")
+    expect scenarios.main_host().edit_disk((edit disk) => disk.files.keys()) == names
+  })
+}
+
 test "after ten seconds a command says why it's waiting, once, and goes on waiting" with scenarios {
   command = each("registers", "create typist --title Typist", "init")
   with_slow_disk(() => {
     holder = start("retitle clerk --title Assistant")
     holder.signal(:stop)
+
+    // The holder is then like an earlier version, which only locks the folder.
+    if each(false, true) { scenarios.remove_file("data/journal.queue") }
     waiter = start(command)
     expect waiter.wait_for_exit(9900ms) is none and waiter.stderr() == ""
 
@@ -51,10 +65,11 @@ test "after ten seconds a command says why it's waiting, once, and goes on waiti
 }
 
 // `longest` is how long it may take once it has its turn. A change may have a log to mend first.
-table Kind | longest: Duration {
-  report   | 60ms
-  change   | 300ms
-  init     | 300ms
+// `lead` is how many ticks pass before it asks for its turn, since `init` begins with a sync.
+table Kind | longest: Duration | lead: Int {
+  report   | 60ms              | 0
+  change   | 300ms             | 0
+  init     | 300ms             | 3
 }
 
 type Ticks = Int where 0 <= it <= 5
@@ -66,11 +81,10 @@ const tick = 10ms
 // Runs the commands as they arrive, and notes the tick at which each starts and ends. The nth
 // change creates the register rn.
 fn visits_for(arrivals: [Arrival]) -> List<Visit> {
-  var visits = List<Visit>(), now = 0
+  var visits = List<Visit>(), now = 0, ready = 0
   while visits.size < arrivals.size or visits.any(visit => visit.end is none) {
     expect tick * now < 10s
-    if arrivals.get(visits.size) is some(next)
-        and now >= (visits.last()?.start else 0) + next.after {
+    if arrivals.get(visits.size) is some(next) and now >= ready + next.after {
       if next.clock_goes_back { scenarios.move_clock(-1h) }
       process = start_command(match next.kind {
         :report => "data registers"
@@ -80,6 +94,7 @@ fn visits_for(arrivals: [Arrival]) -> List<Visit> {
 
       kill_at = next.killed_after.map(ticks => now + 1 + 3 * ticks)
       visits.push(Visit { kind: next.kind, process, start: now, kill_at })
+      ready = now + next.kind.lead
     }
 
     scenarios.wait(tick)

@@ -9,6 +9,7 @@ import rules/changes { Change, Refusal }
 import rules/office { Office, same_changes_give_the_same_office, session }
 import server/wal
 import ./tally
+import ./turns
 
 const log_name = "journal"
 
@@ -29,7 +30,8 @@ pub type JournalError =
 // Makes an empty journal in `folder`, or accepts the one that's there, even if it has no tally.
 pub fn init(folder: Path) {
   io.make_private_folders(folder)
-  _lock = io.lock("{folder}/")
+  turns.make_queue(folder)
+  _turn = turns.wait_for(folder, :change)
 
   // The tally comes first, so that a crash doesn't leave a log without one.
   if log_file_count(folder) == 0 { tally.start(folder) }
@@ -61,7 +63,7 @@ pub fn read<R: Owned, E>(folder: Path, look: fn(Office, [Entry]) -> R fails E) -
   claim before wal.read(_, _, _) { io.lock returned _ }
 
   if log_file_count(folder) == 0 { fail JournalError.missing }
-  _lock = io.lock("{folder}/", shared: true)
+  _turn = turns.wait_for(folder, :report)
   counted = check_files(folder)
 
   // A save that failed may have taken its entry back without a sync, and then a power failure could
@@ -97,6 +99,9 @@ pub fn read<R: Owned, E>(folder: Path, look: fn(Office, [Entry]) -> R fails E) -
 // Rebuilds the office, asks `propose` for a change, and saves that if the rules accept it. Other
 // commands wait meanwhile, so the change is judged against every entry that comes before it.
 pub fn commit<E>(folder: Path, propose: fn(Office) -> Change fails E) -> Change {
+  // It has the journal to itself, so no report can show the change while it's being saved.
+  claim before wal.open_blocking(_, _, _) { io.lock(shared: false) returned _ }
+
   // Only a change that the rules accepted is written, and none is confirmed until it's on disk.
   claim before append(_, change) {
     last Office.apply(_, applied) returned _ and applied == change
@@ -122,7 +127,10 @@ pub fn commit<E>(folder: Path, propose: fn(Office) -> Change fails E) -> Change 
   }
 
   if log_file_count(folder) == 0 { fail JournalError.missing }
-  _lock = io.lock("{folder}/")
+
+  // An earlier version's journal has no queue. One that lacks another file has to be left as it is.
+  if log_file_count(folder) == 2 and tally.exists(folder) { turns.make_queue(folder) }
+  _turn = turns.wait_for(folder, :change)
   counted = check_files(folder)
 
   session((edit office) => {

@@ -29,5 +29,7 @@ pub fn save(folder: Path, entry_count: Int) {
 
 // Starts a tally at zero. One that's already there is kept, since it shows that a log was lost.
 pub fn start(folder: Path) {
-  if not io.exists("{folder}/{file_name}") { save(folder, 0) }
+  if not exists(folder) { save(folder, 0) }
 }
+
+pub fn exists(folder: Path) -> Bool { io.exists("{folder}/{file_name}") }
