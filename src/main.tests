@@ -255,6 +255,23 @@ test "a history shows who was struck to make way, and follows them until the clo
   })
 }
 
+test "a history doesn't call someone restored who came back with less" with scenarios {
+  with_clerks(() => {
+    run_all([
+      "strike clerk bob --reason 'Mail returned'",
+      "issue clerk c1 --to Gray",
+      "add clerk bob --name 'Bob Bay' --score 60 --applied 2026-11-03",
+    ])
+
+    if each(false, true) { _ = run("cancel c1 --reason Duplicate") }
+    expect events_in(run("history c1"))[..3] == [
+      "Before the issue, struck bob (Bob Bay, 90.00, CP, applied 2026-11-03): Mail returned",
+      "Issued to Gray",
+      "Added bob to the register (Bob Bay, 60.00, no preference, applied 2026-11-03)",
+    ]
+  })
+}
+
 test "a history shows a strike if the candidate came back without the preference" with scenarios {
   with_clerks(() => {
     run_all([
