@@ -114,14 +114,25 @@ fn Model.perform(edit self, step: Step) -> Bool {
           != (exam, who, details.is_high, details.category, details.is_early)
       })
 
-      @tell_followers(exam, who, "Restored {who.name} to the register")
+      for _, edit paper in @papers {
+        if not paper.follows(exam, who) { continue }
+        paper.events.push(
+          if paper.names.any(p => p.who == who) {
+            "Restored {who.name} to the register"
+          } else {
+            "Added {who.name} to the register ({details.in_words()})"
+          }
+        )
+      }
     }
     :strike(exam, who) => {
       if not @has(exam, who) { return false }
       leaving = @people.filter(person => person.exam == exam and person.who == who)
       @struck.append(leaving.map(person => Struck { person, at: @now }))
       @people.retain(person => person.exam != exam or person.who != who)
-      @tell_followers(exam, who, "Struck {who.name} from the register: r")
+      for _, edit paper in @papers {
+        if paper.follows(exam, who) { paper.events.push("Struck {who.name} from the register: r") }
+      }
     }
     :issue(exam, number, count) => return @issue(exam, number, count, [], "Issued to M")
     :reissue(number, new_number, count) => {
@@ -245,17 +256,13 @@ fn Paper.follows(self, exam: Exam, who: Who) -> Bool {
   @closing is none and @exam == exam and @followed.has(who)
 }
 
-fn Model.tell_followers(edit self, exam: Exam, who: Who, event: Str) {
-  for _, edit paper in @papers {
-    if paper.follows(exam, who) { paper.events.push(event) }
-  }
+fn Details.in_words(self) -> Text {
+  preference = @category?.name.upper_ascii() else "no preference"
+  "{@name()}, {@score()}, {preference}, applied {@applied()}"
 }
 
 fn strike_event(was: Person) -> Text {
-  details = was.details
-  preference = details.category?.name.upper_ascii() else "no preference"
-  entry = "{details.name()}, {details.score()}, {preference}, applied {details.applied()}"
-  "Before the issue, struck {was.who.name} ({entry}): r"
+  "Before the issue, struck {was.who.name} ({was.details.in_words()}): r"
 }
 
 fn Model.is_open(self, number: Number) -> Bool {
@@ -335,6 +342,20 @@ fn expect_same_state(model: Model) {
   }
 }
 
+// Whoever a history calls restored has to have been added just then, with the details that its
+// certificate shows. This doesn't ask the model. The steps were a minute apart, from 09:00.
+fn expect_true_restorations(history: Str, steps: [Step]) {
+  for line in history.lines() {
+    if not line.contains("Restored") { continue }
+    some(hour) = line[11..13].to_int() else panic("a line begins with its time")
+    some(minute) = line[14..16].to_int() else panic("a line begins with its time")
+    :add(exam, who, details) = steps[60 * (hour - 9) + minute] else panic("that wasn't an add")
+    entry = rows_for([Person { exam, who, details }])[0].cut(' ').1
+    expect line.ends_with("Restored {who.name} to the register")
+    expect rows_in(history).any(row => row.cut(' ').1 == entry)
+  }
+}
+
 // Takes the steps in both. A history also has to stay just as it was when its certificate closed.
 fn expect_agreement(steps: [Step]) {
   scenarios.run(main.main, autostart: false, () => {
@@ -350,6 +371,10 @@ fn expect_agreement(steps: [Step]) {
       }
 
       scenarios.move_clock(1m)
+    }
+
+    for number, _ in model.papers {
+      expect_true_restorations(run("history {number.name}"), steps)
     }
 
     expect_same_state(model)
