@@ -1,7 +1,7 @@
 # Notes
 
 ## Open questions about the spec
-- Should a closed certificate's history show a title that its register was given later? The ticket for `retitle` puts the new title in the first line of `history`, but rule 9 says that a closed certificate's history never changes. Rule 9 is kept, so that line has the title that the register had at the closing. Showing the latest one would need an exception to rule 9.
+None.
 
 ## Rules that must always hold
 1. No nonveteran is selected over a higher-standing preference eligible on the same certificate, unless an approved objection names that eligible for that certificate.
@@ -12,12 +12,13 @@
 6. A change that was confirmed survives any crash, and its loss to damage is reported. One that was refused leaves no trace.
 7. Replay gives the same register order and certificate states that the original session held.
 8. A history shows every strike that took someone from a place above the certificate's last name, unless they were put back or selected before the issue. If the certificate has fewer names than were asked for, that goes for any place on its register, unless it was issued by a version that didn't record that number.
-9. A closed certificate's history never changes, whatever is recorded later.
+9. Nothing that's recorded after a certificate's closing alters its history.
 10. Only `init` accepts a journal that has no count.
 11. Nobody is selected from a certificate while their declination stands on it.
 12. A reissue closes the old certificate and opens the new one together or not at all, even in a crash.
 13. A change of title moves nobody on any register, and alters no certificate's names, status or allowed selections.
 14. No stream of reports can keep a change waiting, and no report shows a change that's still being saved.
+15. A history only calls someone restored if they came back with the details that the certificate gives them.
 
 ## Other rules
 - Ids are ASCII letters, digits and `- _ . /`. They're compared as text, so case matters and `c10` comes before `c2`.
@@ -39,6 +40,6 @@
 - An open certificate's status gives those of its own names whose declinations stand, in rank order.
 - A history's first line has the register's title as it is now if the certificate is open, and otherwise as it was at the closing.
 - A history begins with the strikes of rule 8 and the declinations that the certificate inherited, together in the journal's order and however old. A declination is listed whatever the candidate's rank, and even if it's withdrawn after the issue, with the time, certificate and reason with which it was recorded. A strike has the entry as it was when struck. Being put back means being added to that register with the same score, category of preference and date of application, under any name. Only a selection from that register counts.
-- It then runs from the issue to the closing, with times in UTC. It includes strikes, selections elsewhere and any add, which it calls a restoration, of the certificate's names and of those whose strikes or inherited declinations it lists. It includes each change of its register's title in that time, with the old and the new. It leaves out refused commands.
+- It then runs from the issue to the closing, with times in UTC. It includes strikes, selections elsewhere and any add of the certificate's names and of those whose strikes or inherited declinations it lists. It includes each change of its register's title in that time, with the old and the new. It leaves out refused commands.
 - `init` waits for its turn as a change does. A command says just once, on standard error, that it's waiting.
 - An entry that can't be read, or that the rules refuse, stops every command as damage does.

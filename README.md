@@ -41,11 +41,13 @@ Ann keeps her place on the register and on other certificates, but 2027-003 leav
 
 A history also lists each declination that the certificate inherited, and anyone who was struck, before the issue, from a place above its last name, unless they had been put back or selected by then. If the certificate has fewer names than were asked for, a strike from any place counts. Such a strike doesn't block a selection.
 
+If one of a certificate's own names leaves the register and is added again, its history says "Restored", since they can only come back unchanged. For anyone else whom it follows, it says "Added" and gives the new details, changed or not.
+
 To correct a register's title, or when the position is renamed:
 
     eligibles data retitle clerk --title 'Office Assistant II'
 
-The new title appears in `registers`, and in the history of each open certificate, which also gets a line with the old title and the new. A closed certificate's history never changes, so it keeps the title that the register had at the closing.
+The new title appears in `registers`, and in the history of each open certificate, which also gets a line with the old title and the new. Nothing that's recorded after a closing alters a history, so a closed certificate keeps the title that the register had at the closing.
 
 Journals from before `retitle` still open. **Once this version has saved a change of title, earlier versions report the journal as damaged.**
 
@@ -113,7 +115,7 @@ The journal, whose entries are stored by a library, server/wal, called "the log"
 Ids, names, titles, reasons and scores are checked at run time, as they're read from the command line or the journal.
 
 ## What's only tested
-- That a command line is read correctly, and that each report and message is right, including what a history shows, and that a closed certificate's history never changes. Generated sessions on two registers are compared with a plain model.
+- That a command line is read correctly, and that each report and message is right, including what a history shows, that it only calls someone restored if they came back as the certificate shows them, and that nothing recorded after a closing alters it. Generated sessions on two registers are compared with a plain model.
 - That the log hands back what was saved, and that a change, such as a reissue or a change of title, is saved wholly or not at all through kills, power losses and disk failures.
 - That a power loss doesn't undo what a report showed, unless the report gave a warning.
 - That damage and lost entries are reported, with advice that staff can follow, and that an entry which the rules refuse stops every command.

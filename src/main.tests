@@ -250,7 +250,7 @@ test "a history shows who was struck to make way, and follows them until the clo
 
     expect run("history 2027-001")
       == issued.replace("Status: open", "Status: selected cal")
-        + "2027-03-01 15:00:00 UTC  Restored bob to the register\n"
+        + "2027-03-01 15:00:00 UTC  Added bob to the register (Bob Bay, 90.00, CP, applied 2026-11-03)\n"
         + "2027-03-01 16:00:00 UTC  Closed: selected cal\n"
   })
 }
@@ -268,6 +268,21 @@ test "a history doesn't call someone restored who came back with less" with scen
       "Before the issue, struck bob (Bob Bay, 90.00, CP, applied 2026-11-03): Mail returned",
       "Issued to Gray",
       "Added bob to the register (Bob Bay, 60.00, no preference, applied 2026-11-03)",
+    ]
+  })
+}
+
+test "one of the names is restored, even if the history lists an earlier strike of theirs"
+    with scenarios {
+  with_clerks(() => {
+    demoted = "add clerk ann --name 'Ann Ash' --score 92 --applied 2026-11-04"
+    run_all(["strike clerk ann --reason Rescored", demoted, "issue clerk c1 --to Gray"])
+    run_all(["strike clerk ann --reason 'In error'", demoted])
+    expect events_in(run("history c1")) == [
+      "Before the issue, struck ann (Ann Ash, 95.00, no preference, applied 2026-11-04): Rescored",
+      "Issued to Gray",
+      "Struck ann from the register: In error",
+      "Restored ann to the register",
     ]
   })
 }
@@ -305,7 +320,7 @@ test "a history shows strikes from below the last name only if the certificate c
     expect events_in(run("history short")) == [
       "Before the issue, struck dee (Dee Day, 80.50, no preference, applied 2026-11-01): Moved",
       "Issued to Gray",
-      "Restored dee to the register",
+      "Added dee to the register (Dee Day, 80.50, no preference, applied 2026-11-01)",
     ]
   })
 }

@@ -347,8 +347,8 @@ fn expect_same_state(model: Model) {
 fn expect_true_restorations(history: Str, steps: [Step]) {
   for line in history.lines() {
     if not line.contains("Restored") { continue }
-    some(hour) = line[11..13].to_int() else panic("a line begins with its time")
-    some(minute) = line[14..16].to_int() else panic("a line begins with its time")
+    hour = line[11..13].to_int() else panic("a line begins with its time")
+    minute = line[14..16].to_int() else panic("a line begins with its time")
     :add(exam, who, details) = steps[60 * (hour - 9) + minute] else panic("that wasn't an add")
     entry = rows_for([Person { exam, who, details }])[0].cut(' ').1
     expect line.ends_with("Restored {who.name} to the register")

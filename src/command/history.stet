@@ -6,10 +6,14 @@ import rules/changes { Change }
 import rules/fields { CandidateId, CertificateId, Line, RegisterId }
 import rules/office { Office }
 import rules/past
+import rules/ranking { Eligible }
 import storage/journal { Entry }
 import ./declinations { Declination }
 import ./reports
 import ./strikes { Strike }
+
+// Why a history follows a candidate. One who was left off was struck or had declined.
+type Role = named | left_off
 
 pub fn report(office: Office, all_entries: [Entry], id: CertificateId) -> Text {
   proved require office.changes == all_entries.map(entry => entry.change)
@@ -23,17 +27,17 @@ pub fn report(office: Office, all_entries: [Entry], id: CertificateId) -> Text {
   issued = entries.find_where(entry => entry.change.issued() is some(each) and each.id == id)
     else panic("the office was built from these entries")
 
-  var followed = Set.of(certificate.names.map(name => (certificate.register, name.id)))
+  var followed = Map.of(certificate.names, name => ((certificate.register, name.id), Role.named))
   var earlier = List<(Size, Text)>()  // each event, after the position of its entry
   for strike in strikes.before_issue(office, entries[..issued], certificate) {
     earlier.push((strike.position, describe_strike(strike)))
-    followed.add((certificate.register, strike.eligible.id))
+    _ = followed.get_or_insert((certificate.register, strike.eligible.id), :left_off)
   }
 
   if entries[issued].change is :reissue(cancelled, _, _) {
     for inherited in declinations.standing(entries[..issued], cancelled) {
       earlier.push((inherited.position, describe_inherited(inherited)))
-      followed.add((certificate.register, inherited.candidate))
+      _ = followed.get_or_insert((certificate.register, inherited.candidate), :left_off)
     }
   }
 
@@ -75,11 +79,22 @@ fn title_after(entries: [Entry], register: RegisterId) -> Line {
 
 fn line(at: Moment, event: Str) -> Text { "{zone.format("%Y-%m-%d %H:%M:%S", at)} UTC  {event}\n" }
 
+fn details(eligible: Eligible) -> Text {
+  preference = eligible.preference?.name.upper_ascii() else "no preference"
+  "{eligible.name}, {eligible.score}, {preference}, applied {eligible.applied}"
+}
+
 fn describe_strike(strike: Strike) -> Text {
-  was = strike.eligible
-  preference = was.preference?.name.upper_ascii() else "no preference"
-  details = "{was.name}, {was.score}, {preference}, applied {was.applied}"
-  "Before the issue, struck {was.id} ({details}): {strike.reason}"
+  "Before the issue, struck {strike.eligible.id} ({details(strike.eligible)}): {strike.reason}"
+}
+
+// While a certificate is open, the rules only let its own names come back unchanged. Anyone else
+// may have come back with less.
+fn describe_add(eligible: Eligible, role: Role) -> Text {
+  match role {
+    :named => "Restored {eligible.id} to the register"
+    :left_off => "Added {eligible.id} to the register ({details(eligible)})"
+  }
 }
 
 fn describe_inherited(inherited: Declination) -> Text {
@@ -91,7 +106,7 @@ fn describe_inherited(inherited: Declination) -> Text {
 fn describe(
   office: Office,
   certificate: Certificate,
-  followed: Set<(RegisterId, CandidateId)>,
+  followed: Map<(RegisterId, CandidateId), Role>,
   before: [Entry],
   change: Change,
 ) -> Text? {
@@ -116,8 +131,8 @@ fn describe(
     // These say what became of those on the certificate, and of those who were struck or left out.
     :strike(register, candidate, reason) if followed.has((register, candidate)) =>
       "Struck {candidate} from the register: {reason}"
-    :add(register, eligible) if followed.has((register, eligible.id)) =>
-      "Restored {eligible.id} to the register"
+    :add(register, eligible) if followed.get((register, eligible.id)) is some(role) =>
+      describe_add(eligible, role)
     :close(other, :selected(chosen)) => {
       register = office.closed[other].certificate.register
       gone = chosen.filter(candidate => followed.has((register, candidate)))

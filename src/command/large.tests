@@ -102,7 +102,7 @@ test "a history is printed in time, however many strikes came before the issue" 
     for change in changes { office.apply(change) }
     entries = changes.map(change => Entry { at: Clock.now(), change })
     printed = history.report(office, entries, certificate.id)
-    expect printed.count("Before the issue") == size and printed.count("Restored") == size
+    expect printed.count("Before the issue") == size and printed.count("Added") == size
   })
 }
 
