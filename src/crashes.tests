@@ -159,6 +159,16 @@ test "init doesn't put an empty journal in place of one that was lost" with scen
   })
 }
 
+test "a lost file is reported as damage, and not as a mistyped folder" with scenarios {
+  with_two_certificates(() => {
+    scenarios.remove_file("data/journal.0")
+    expect run_command("data registers") == CommandResult {
+      exit_code: 3,
+      stderr: "eligibles: the journal is damaged: journal.0 is missing. Restore a backup, or see README.md\n",
+    }
+  })
+}
+
 test "a copy that lacks the selection doesn't let the certificate be closed again" with scenarios {
   with_two_certificates(() => {
     _ = run("object c1 bob --reason Overage")
