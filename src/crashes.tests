@@ -249,8 +249,7 @@ fn harm_log(harm: Harm) {
   }
 }
 
-test "with no tally, every command but init is refused and changes no file" with scenarios {
-  harm = each(Harm.all)
+fn all_commands_but_init() -> List<Text> {
   others: List<Text> = [
     "data deny c2 bob --by Hale --reason Unproved",
     "data reconsider c1 ann --reason Free",
@@ -259,13 +258,47 @@ test "with no tally, every command but init is refused and changes no file" with
     "data strike no-such-register ann --reason Moved",
   ]
 
+  Write.all.map(write => Text(write.arguments)) + reports + others
+}
+
+test "with no tally, every command but init is refused and changes no file" with scenarios {
+  harm = each(Harm.all)
   with_two_certificates(() => {
     harm_log(harm)
     scenarios.remove_file("data/journal.count")
     if each(false, true) { scenarios.remove_file("data/journal.queue") }
     files = all_files()
-    for command in Write.all.map(write => Text(write.arguments)) + reports + others {
+    for command in all_commands_but_init() {
       expect run_command(command) == CommandResult { exit_code: 3, stderr: no_count }
+      expect all_files() == files
+    }
+  })
+}
+
+table Loss | names: Str            | in_words: Str {
+  first    | "journal.0"           | "journal.0 is missing"
+  second   | "journal.1"           | "journal.1 is missing"
+  both     | "journal.0 journal.1" | "journal.0 and journal.1 are missing"
+}
+
+test "whichever of the log's files are lost, the count decides what staff are told" with scenarios {
+  loss = each(Loss.all)
+  count = each("0\n", "1\n", "8\n", "8", "")
+  message = match count {
+    "0\n" => "that folder has no journal (`init` starts one)"
+    "8" | "" =>
+      "the journal can't be read: journal.count is damaged. Restore a backup, or see README.md"
+    else => "the journal is damaged: {loss.in_words}. Restore a backup, or see README.md"
+  }
+
+  with_two_certificates(() => {
+    write_file("data/journal.count", count)
+    for name in loss.names.words() { scenarios.remove_file("data/{name}") }
+    if each(false, true) { scenarios.remove_file("data/journal.queue") }
+    files = all_files()
+    for command in all_commands_but_init() {
+      expect run_command(command)
+        == CommandResult { exit_code: 3, stderr: "eligibles: {message}\n" }
       expect all_files() == files
     }
   })

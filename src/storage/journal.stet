@@ -61,6 +61,7 @@ pub fn init(folder: Path) {
 pub fn read<R: Owned, E>(folder: Path, look: fn(Office, [Entry]) -> R fails E) -> R {
   // It waits for its turn, or it could show a change that's still being saved, and may yet fail.
   claim before wal.read(_, _, _) { io.lock returned _ }
+  claim if fails JournalError.missing { counted_nothing() }
 
   if log_file_count(folder) == 0 { fail JournalError.missing }
   _turn = turns.wait_for(folder, :report)
@@ -120,6 +121,8 @@ pub fn commit<E>(folder: Path, propose: fn(Office) -> Change fails E) -> Change 
 
   // A change is only in doubt once the log has been given it.
   claim if fails JournalError.maybe_saved(_) { wal.BlockingLog.append called }
+
+  claim if fails JournalError.missing { counted_nothing() }
 
   // Only the rules refuse one, whether as it's drafted or as it's applied.
   claim if fails Refusal(_) {
@@ -196,6 +199,11 @@ fn check_files(folder: Path) -> Int {
   // reports that data was lost.
   if log_file_count(folder) < 2 { fail JournalError.missing }
   counted
+}
+
+// A folder is only said to have no journal if its tally was found to be zero, or not to be there.
+spec fn counted_nothing() -> Bool {
+  tally.load returned some(0) or (tally.load never called and tally.exists returned false)
 }
 
 // Returns whether a replay has gained just one change, which is the one that was saved in `record`.
