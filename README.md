@@ -72,6 +72,8 @@ The journal's files belong to the account that ran `init`, and no other may read
 
 Damage stops every command with exit code 3. So does a journal that has lost confirmed entries, as a copy that was cut short may have: the file journal.count says how many there should be. Restore a backup if you can: put the damaged folder aside, copy the whole backup into its place, and make any later changes again. If you can't, and the message is about journal.count or the number of entries, remove journal.count, run `init` and make any lost changes again. If it says that journal.0 or journal.1 can't be replayed, no command can mend that, so keep the folder unchanged for an expert.
 
+If journal.0, journal.1 or both are missing while journal.count counts any entries, every command but `init` exits with 3, names what's missing and changes no file. Don't start afresh. If the file was only moved, put it back. Otherwise restore a whole backup, as above. If there's none, copy the folder to a safe place and run `init`. That succeeds if the lost file held no entry that's needed, and otherwise reports damage, for which the advice above applies.
+
 If journal.count is missing, every command but `init` exits with 3 and changes no file. Restore a backup, or run `init`, which warns, accepts the journal as it is and starts a new count. A journal from a version that kept no count needs that once. **After a restore, a missing count means that the copy may be incomplete,** and a certificate that was closed may be open again in it.
 
 Each command replays the whole journal. With 200,000 eligibles and 10,000 certificates, one takes under a second and about 200 MB at most, even for a history that lists 200,000 strikes, or if the certificates are one chain of reissues, or after 200,000 changes of title. With a million of those, a history that lists them all takes under a second and about 400 MB. The history of a certificate that names everyone takes about 300 MB. With a chain of 190,000 reissues, a report takes just over a second and about 500 MB.
@@ -103,6 +105,7 @@ The journal, whose entries are stored by a library, server/wal, called "the log"
 - A command saves at most one change, which is the one that it was asked for. A report saves none.
 - A change is only confirmed after the log has accepted it. After exit code 1 the log wasn't given the change. After 3 it either wasn't given it, or said that it wasn't saved. Code 4 only comes once the log has been given it.
 - Without a count of the entries, no command but `init` succeeds, opens the log to write or saves a new count. That the count is read from journal.count, and that it catches lost entries, is only tested.
+- A report or a change only finds that a folder has no journal if its count is zero or isn't there.
 - No command asks the log to erase entries. The log itself may remove a damaged or unfinished end when it's opened, even by a command that's then refused.
 - Replay gives the same register order and certificate states that the original session held, provided that the log hands back what it was given, in order.
 
@@ -118,7 +121,7 @@ Ids, names, titles, reasons and scores are checked at run time, as they're read 
 - That a command line is read correctly, and that each report and message is right, including what a history shows, that it only calls someone restored if they came back as the certificate shows them, and that nothing recorded after a closing alters it. Generated sessions on two registers are compared with a plain model.
 - That the log hands back what was saved, and that a change, such as a reissue or a change of title, is saved wholly or not at all through kills, power losses and disk failures.
 - That a power loss doesn't undo what a report showed, unless the report gave a warning.
-- That damage and lost entries are reported, with advice that staff can follow, and that an entry which the rules refuse stops every command.
+- That damage, lost files and lost entries are reported, with advice that staff can follow, that a lost file leaves the others as they were, and that an entry which the rules refuse stops every command.
 - That a missing count gives exit code 3 and leaves every file as it was, and that `init` then keeps the entries.
 - That a large office stays fast, whatever its changes, and so does a history that follows many strikes, many changes of title or a long chain of reissues.
 - That a journal from before `reissue` opens, that its open certificates can be declined and reissued, and that its registers can be retitled.

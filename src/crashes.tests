@@ -169,6 +169,16 @@ test "a lost file is reported as damage, and not as a mistyped folder" with scen
   })
 }
 
+test "init makes up for a lost file that held no entries" with scenarios {
+  with_two_certificates(() => {
+    printed = run("history c2")
+    scenarios.remove_file("data/journal.1")
+    expect_damage_report(run_command("data history c2"))
+    expect run_command("data init").exit_code == 0
+    expect run("history c2") == printed
+  })
+}
+
 test "a copy that lacks the selection doesn't let the certificate be closed again" with scenarios {
   with_two_certificates(() => {
     _ = run("object c1 bob --reason Overage")
@@ -287,7 +297,7 @@ test "whichever of the log's files are lost, the count decides what staff are to
   message = match count {
     "0\n" => "that folder has no journal (`init` starts one)"
     "8" | "" =>
-      "the journal can't be read: journal.count is damaged. Restore a backup, or see README.md"
+      "the journal can't be read: \"journal.count\" is damaged. Restore a backup, or see README.md"
     else => "the journal is damaged: {loss.in_words}. Restore a backup, or see README.md"
   }
 

@@ -25,6 +25,8 @@ pub fn report_journal_error(problem: JournalError) -> u8 {
       "journal.count is missing, so entries may have been lost. Restore a backup, or run `init` to accept the journal as it is",
     )
     :damaged => report_damage("journal.0 or journal.1 can't be replayed")
+    :lost_files(names) =>
+      report_damage("{names.join(" and ")} {if names.size == 1 { "is" } else { "are" }} missing")
     :lost_entries(had, left) => report_damage("it had {had} entries, and only {left} are left")
     :unreadable(e) => report(:journal_failed, "the journal can't be read: {e.operator_message()}")
     :not_saved(e) => report(:journal_failed, "nothing was saved: {e.operator_message()}")

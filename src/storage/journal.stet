@@ -22,6 +22,7 @@ pub type JournalError =
   | missing
   | no_tally
   | damaged
+  | lost_files(List<Text>)
   | lost_entries(had: Int, left: Int)
   | unreadable(error.Error)
   | not_saved(error.Error)
@@ -34,7 +35,7 @@ pub fn init(folder: Path) {
   _turn = turns.wait_for(folder, :change)
 
   // The tally comes first, so that a crash doesn't leave a log without one.
-  if log_file_count(folder) == 0 { tally.start(folder) }
+  if missing_log_files(folder).size == 2 { tally.start(folder) }
   counted = tally.load(folder) catch e { fail JournalError.unreadable(e) }
 
   // This opens a journal that's already there too, since an interrupted run may not have synced it.
@@ -63,7 +64,7 @@ pub fn read<R: Owned, E>(folder: Path, look: fn(Office, [Entry]) -> R fails E) -
   claim before wal.read(_, _, _) { io.lock returned _ }
   claim if fails JournalError.missing { counted_nothing() }
 
-  if log_file_count(folder) == 0 { fail JournalError.missing }
+  check_folder(folder)
   _turn = turns.wait_for(folder, :report)
   counted = check_files(folder)
 
@@ -129,10 +130,10 @@ pub fn commit<E>(folder: Path, propose: fn(Office) -> Change fails E) -> Change 
     apply_and_save failed Refusal or Office.draft failed _ or Office.draft_reissue failed _
   }
 
-  if log_file_count(folder) == 0 { fail JournalError.missing }
+  check_folder(folder)
 
   // An earlier version's journal has no queue. One that lacks another file has to be left as it is.
-  if log_file_count(folder) == 2 and tally.exists(folder) { turns.make_queue(folder) }
+  if missing_log_files(folder).is_empty() and tally.exists(folder) { turns.make_queue(folder) }
   _turn = turns.wait_for(folder, :change)
   counted = check_files(folder)
 
@@ -184,9 +185,14 @@ fn apply_and_save(edit office: Office, edit log: wal.BlockingLog, change: Change
   append(edit log, change)
 }
 
-// The log would make a new journal in any folder, and so hide a mistyped path.
-fn log_file_count(folder: Path) -> Int {
-  Int(io.exists("{folder}/{log_name}.0")) + Int(io.exists("{folder}/{log_name}.1"))
+fn missing_log_files(folder: Path) -> List<Text> {
+  ["{log_name}.0", "{log_name}.1"].filter(name => not io.exists("{folder}/{name}"))
+}
+
+// Fails if there's no sign of a journal. The log would make a new one in any folder, and so hide a
+// mistyped path.
+fn check_folder(folder: Path) {
+  if missing_log_files(folder).size == 2 and not tally.exists(folder) { fail JournalError.missing }
 }
 
 // Fails unless the journal has all of its files, and returns its tally. This has to come before the
@@ -195,10 +201,12 @@ fn check_files(folder: Path) -> Int {
   counted =
     (tally.load(folder) catch e { fail JournalError.unreadable(e) }) else fail JournalError.no_tally
 
-  // An interrupted `init` may leave one file of the two. Running it again finishes the job, or
-  // reports that data was lost.
-  if log_file_count(folder) < 2 { fail JournalError.missing }
-  counted
+  lost = missing_log_files(folder)
+  if lost.is_empty() { return counted }
+
+  // An interrupted `init` may leave a tally of zero without them. Running it again finishes the
+  // job.
+  fail if counted == 0 { JournalError.missing } else { JournalError.lost_files(lost) }
 }
 
 // A folder is only said to have no journal if its tally was found to be zero, or not to be there.
