@@ -386,3 +386,28 @@ test "no option takes text that prints as nothing" with scenarios {
     }
   })
 }
+
+test "a ruling can't be signed with a blank Braille cell" with scenarios {
+  with_clerks(() => {
+    run_all(["issue clerk c1 --to Gray", "object c1 bob --reason 'No license'"])
+    expect run_command("data approve c1 bob --by '\u{2800}' --reason '\u{2800}'").exit_code == 2
+    expect_refusal("select c1 cal", bob_is_passed_over)
+  })
+}
+
+test "a name is refused for what's really wrong with it" with scenarios {
+  (name, problem) = each(
+    ("\u{2800}", "is blank or has no letter or digit"),
+    ("-", "is blank or has no letter or digit"),
+    (
+      "Ann Ash\u{200e}",
+      "can't hold a tab, a line break, another control character or an invisible direction mark",
+    ),
+  )
+
+  with_clerks(() => {
+    expect run_command("data add clerk li --name '{name}' --score 95 --applied 2026-11-04")
+      == CommandResult { exit_code: 2, stderr: "eligibles: --name: {problem} (see --help)\n" }
+    expect run("add clerk li --name 李明 --score 95 --applied 2026-11-04") == "Added li to clerk.\n"
+  })
+}
