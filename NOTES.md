@@ -24,7 +24,8 @@ None.
 ## Other rules
 - Ids are ASCII letters, digits and `- _ . /`. They're compared as text, so case matters and `c10` comes before `c2`.
 - A candidate's id belongs to one register, so being selected from one doesn't affect another. A certificate's id is never used twice in a journal.
-- A score is zero or more, with at most two decimal places. A name, a title or a reason is one line that isn't blank, and invisible characters count as blank.
+- A score is zero or more, with at most two decimal places.
+- A letter is what Unicode calls one, unless it prints as nothing, and a digit is a decimal one. So `²` and `Ⅷ` are neither. Text that has none is refused for that, even if it holds a control character too. Text that isn't valid UTF-8 is refused with a message of its own.
 - A register may be given any title but exactly the one that it has, where case and spaces count. It may be an earlier one, or another register's. The register keeps its place in `registers`.
 - The score that staff enter is final, so no preference points are added. All categories of preference rank alike. Other ties go to the earlier date of application, and then to the id.
 - A certificate has fewer names than were asked for if the register has too few to certify, and it can't be issued or reissued with none.

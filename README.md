@@ -31,6 +31,8 @@ Build it with `stet build -o tmp/eligibles`, and put that on your PATH. The firs
 
 `eligibles data COMMAND --help` lists a command's options.
 
+A name, title, manager, official or reason needs at least one visible letter or digit, in any script. It can't hold a tab, a line break, another control character or an invisible direction mark. Otherwise the command exits with 2. Text that's already in a journal still opens and prints.
+
 To reach the next names when candidates turn a job down:
 
     eligibles data issue clerk 2027-002 --to 'L. Ito'

@@ -20,13 +20,15 @@ const log_in_hex: List<Text> = [
   "62c0af3e19185144477261790a0a32383534313733353531203d3432370a",
 ]
 
-fn with_old_journal(scene: fn()) {
+fn with_old_journal(scene: fn()) { with_journal(log_in_hex, 6, scene) }
+
+fn with_journal(hex: [Text], entry_count: Int, scene: fn()) {
   scenarios.run(main.main, autostart: false, () => {
-    var log = codec.from_hex(log_in_hex.join("")) else panic("that's hex")
+    var log = codec.from_hex(hex.join("")) else panic("that's hex")
     log.grow_to(4096, 0)
     write_file("data/journal.0", log)
     write_file("data/journal.1", "\n{"-".repeat(62)}\n")
-    write_file("data/journal.count", "6\n")
+    write_file("data/journal.count", "{entry_count}\n")
     scene()
   })
 }
@@ -77,5 +79,24 @@ test "an old register can be retitled" with scenarios {
     expect printed.starts_with("Certificate c1 from clerk (Office Assistant II)\n")
     expect events_in(printed)
       == ["Issued to Gray", "Register retitled from Clerk II to Office Assistant II"]
+  })
+}
+
+// This is from the last version that took text with no letter or digit. It has the title "?", the
+// name U+2800 and the manager "*".
+const wordless_log_in_hex: List<Text> = [
+  "0a323138343231333439362031200a0a333031303938343234332031352082ad4220731e8ee5e3f47f6406c2e67f",
+  "45636c65726b413f0a0a333236373238303633322035352082ad4220731e93ece3f47f6406c24d2945636c65726b",
+  "85df30ba42d85d968450e143e2a080191c2543616e6ee01919510a0a33323136383230363733203131392082ad42",
+  "20731eacf2e3f47f6406c10d9e857752a85cd85d6a97dbbc0345636c65726b426331a105df30ba42d85d968450e1",
+  "43e2a080191c2543616e6ee0191951412a0a0a31373633333731343032203d3230320a",
+]
+
+test "old text with no letter or digit still opens and prints, and is reissued" with scenarios {
+  with_journal(wordless_log_in_hex, 3, () => {
+    expect run("reissue c1 c2").contains("Issued certificate c2 from clerk to *.\n")
+    printed = run("history c1")
+    expect printed.starts_with("Certificate c1 from clerk (?)\n") and printed.contains("\u{2800}\n")
+    expect events_in(printed) == ["Issued to *", "Closed: cancelled (reissued as c2)"]
   })
 }

@@ -2,10 +2,11 @@
 pub module
 
 import cli
+import system
 import time
 import unicode
 import rules/certificate { Selections }
-import rules/fields { CandidateId, CertificateId, Line, RegisterId, Score }
+import rules/fields { CandidateId, CertificateId, RegisterId, Score, is_line }
 import rules/ranking { Preference }
 
 // Keeps registers of eligibles, and the certificates that are issued from them.
@@ -36,11 +37,22 @@ pub type Command =
   | certificates(Which)  // print the certificates, oldest first
   | history(certificate: CertificateId)  // print all that happened to a certificate
 
-// This is stricter than a Line, which has to go on accepting what's already in a journal.
-pub type Words = Line where is_visible(it), "has to be one line of text that isn't blank"
+// This is stricter than a Line, which has to go on accepting what's already in a journal. The rules
+// are tried in order, so the last one only has those characters left to object to.
+pub type Words = Text
+  where is_utf8(it), "isn't valid UTF-8",
+    it.chars.any(c => is_visible_letter_or_digit(c)), "is blank or has no letter or digit",
+    is_line(it),
+    "can't hold a tab, a line break, another control character or an invisible direction mark"
 
-fn is_visible(text: Str) -> Bool {
-  text.chars.any(c => not c.is_space() and not unicode.is_default_ignorable(c))
+fn is_utf8(argument: Str) -> Bool { system.raw_name_bytes(argument).utf8() is not none }
+
+// Unicode counts the Hangul fillers and two blank hieroglyphs as letters, but they print as
+// nothing.
+fn is_visible_letter_or_digit(c: Char) -> Bool {
+  (unicode.is_letter(c) or unicode.is_digit(c))
+    and not unicode.is_default_ignorable(c)
+    and c is not '\u{13441}' | '\u{13442}'
 }
 
 pub data Titled {

@@ -18,7 +18,7 @@ fn is_code(text: Str) -> Bool {
     and text.bytes.all(b => b.is_letter() or b.is_digit() or b is '-' | '_' | '.' | '/')
 }
 
-fn is_line(text: Str) -> Bool {
+pub fn is_line(text: Str) -> Bool {
   text.chars.any(c => not c.is_space()) and not text.chars.any(c => c.is_unsafe_to_print())
 }
 
