@@ -411,3 +411,14 @@ test "a name is refused for what's really wrong with it" with scenarios {
     expect run("add clerk li --name 李明 --score 95 --applied 2026-11-04") == "Added li to clerk.\n"
   })
 }
+
+test "the least number of names is given as 1" with scenarios {
+  command = each("issue clerk c1 --to Gray", "reissue c1 c2")
+  with_clerks(() => {
+    help = run("{command} --help")
+    expect help.contains("at least 1") and not help.contains("at least 0")
+
+    outcome = run_command("data {command} --names {each(-1, 0, Int.max_value())}")
+    expect outcome.exit_code == 2 and outcome.stderr.contains("at least 1")
+  })
+}
