@@ -77,3 +77,28 @@ test "any mixture is accepted, or is refused for a reason that's true" (picks: L
   text = picks.map(((class, n)) => "{samples(class)[Int(n) % samples(class).size]}").join("")
   expect_verdict("create r --title", text, picks.map(((class, _)) => class))
 }
+
+// Every command, with all that it needs.
+fn whole_commands() -> List<Text> {
+  text_options.map(option => "{option} T") + ["reissue c d", "select c a", "certificates"]
+}
+
+test "wherever the help gives an option's least value, that's accepted and nothing lower is" {
+  var limit_count = 0
+  for command in whole_commands() {
+    _ = cli.parse<Given>("eligibles", command.words().list() + ["--help"]) catch e {
+      for line in e.help.map(each => "{each}") {
+        (before, some(after)) = line.cut_text("(at least ") else continue
+        option = "{command} {before.words().first() else panic("the option comes first")}"
+        least = after.cut(')').0.to_int() else panic("that's a number")
+        expect complaint(option, "{least}") is none
+        expect complaint(option, "{least - 1}")?.contains("at least {least}") == true
+        limit_count += 1
+      }
+
+      continue
+    }
+  }
+
+  expect limit_count > 0
+}
