@@ -75,7 +75,8 @@ pub data Reissue {
   names: NameCount?,  // how many names to certify, if not as many as were asked for before
 }
 
-pub type NameCount = Size where it >= 1, "has to be at least 1"
+// The help only shows a plain range of Ints rightly. This one ends where a Size does.
+pub type NameCount = Int where 1 <= it <= 1 << 56
 
 pub data Rule {
   official: Words,  // who made the ruling
