@@ -18,6 +18,8 @@ pub fn report(exit: Exit, message: Str) -> u8 {
 }
 
 pub fn report_journal_error(problem: JournalError) -> u8 {
+  claim result == if problem is :maybe_saved(_) { 4 } else { 3 }
+
   match problem {
     :missing => report(:journal_failed, "that folder has no journal (`init` starts one)")
     :no_tally => report(

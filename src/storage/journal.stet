@@ -62,6 +62,7 @@ pub fn init(folder: Path) {
 pub fn read<R: Owned, E>(folder: Path, look: fn(Office, [Entry]) -> R fails E) -> R {
   // It waits for its turn, or it could show a change that's still being saved, and may yet fail.
   claim before wal.read(_, _, _) { io.lock returned _ }
+
   claim if fails JournalError.missing { counted_nothing() }
 
   check_folder(folder)
@@ -123,6 +124,7 @@ pub fn commit<E>(folder: Path, propose: fn(Office) -> Change fails E) -> Change 
   // A change is only in doubt once the log has been given it.
   claim if fails JournalError.maybe_saved(_) { wal.BlockingLog.append called }
 
+  // A journal that has had entries is never taken for a mistyped path.
   claim if fails JournalError.missing { counted_nothing() }
 
   // Only the rules refuse one, whether as it's drafted or as it's applied.
@@ -160,6 +162,7 @@ pub fn commit<E>(folder: Path, propose: fn(Office) -> Change fails E) -> Change 
 fn update_tally(folder: Path, log: wal.BlockingLog, counted: Int?, entry_count: Int) {
   // `commit` needs this, since the log hasn't been given its change yet.
   claim never fails JournalError.maybe_saved(_)
+  claim never fails JournalError.missing
 
   if counted is some(count) { check_none_lost(count, entry_count) }
   if counted == entry_count { return }
@@ -180,6 +183,7 @@ fn check_none_lost(counted: Int, entry_count: Int) {
 fn apply_and_save(edit office: Office, edit log: wal.BlockingLog, change: Change) {
   claim before append(_, saved) { saved == change }
   claim (fails Refusal) == not (old office).allows(change)
+  claim never fails JournalError.missing
 
   office.apply(change)
   append(edit log, change)
@@ -192,20 +196,23 @@ fn missing_log_files(folder: Path) -> List<Text> {
 // Fails if there's no sign of a journal. The log would make a new one in any folder, and so hide a
 // mistyped path.
 fn check_folder(folder: Path) {
+  claim if fails JournalError(problem) { problem is :missing and tally.exists returned false }
+
   if missing_log_files(folder).size == 2 and not tally.exists(folder) { fail JournalError.missing }
 }
 
 // Fails unless the journal has all of its files, and returns its tally. This has to come before the
 // log is opened, which may change it.
 fn check_files(folder: Path) -> Int {
+  claim if fails JournalError.missing { tally.load returned some(0) }
+
   counted =
     (tally.load(folder) catch e { fail JournalError.unreadable(e) }) else fail JournalError.no_tally
 
   lost = missing_log_files(folder)
   if lost.is_empty() { return counted }
 
-  // An interrupted `init` may leave a tally of zero without them. Running it again finishes the
-  // job.
+  // An interrupted `init` may leave a tally of zero without them, and can just be run again.
   fail if counted == 0 { JournalError.missing } else { JournalError.lost_files(lost) }
 }
 
