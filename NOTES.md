@@ -44,5 +44,6 @@ None.
 - A history begins with the strikes of rule 8 and the declinations that the certificate inherited, together in the journal's order and however old. A declination is listed whatever the candidate's rank, and even if it's withdrawn after the issue, with the time, certificate and reason with which it was recorded. A strike has the entry as it was when struck. Being put back means being added to that register with the same score, category of preference and date of application, under any name. Only a selection from that register counts.
 - It then runs from the issue to the closing, with times in UTC. It includes strikes, selections elsewhere and any add of the certificate's names and of those whose strikes or inherited declinations it lists. It includes each change of its register's title in that time, with the old and the new. It leaves out refused commands.
 - `init` waits for its turn as a change does. A command says just once, on standard error, that it's waiting.
+- A change makes a missing journal.queue even if the rules then refuse it, but not if one of the journal's other files is missing. A report never makes it.
 - A count that can't be read is reported as damaged even if journal.0 and journal.1 are missing too, since it may have counted entries.
 - An entry that can't be read, or that the rules refuse, stops every command as damage does.

@@ -107,7 +107,7 @@ The journal, whose entries are stored by a library, server/wal, called "the log"
 - A command saves at most one change, which is the one that it was asked for. A report saves none.
 - A change is only confirmed after the log has accepted it. After exit code 1 the log wasn't given the change. After 3 it either wasn't given it, or said that it wasn't saved. Code 4 only comes once the log has been given it.
 - Without a count of the entries, no command but `init` succeeds, opens the log to write or saves a new count. That the count is read from journal.count, and that it catches lost entries, is only tested.
-- A report or a change only finds that a folder has no journal if its count is zero or isn't there.
+- A report or a change only finds that a folder has no journal if the count that it looked for was zero or wasn't there. That a lost file is reported as damage is only tested.
 - No command asks the log to erase entries. The log itself may remove a damaged or unfinished end when it's opened, even by a command that's then refused.
 - Replay gives the same register order and certificate states that the original session held, provided that the log hands back what it was given, in order.
 

@@ -53,8 +53,7 @@ pub fn report(office: Office, all_entries: [Entry], id: CertificateId) -> Text {
   text
 }
 
-// A closed certificate's history never changes, so nothing that's recorded later may bear on it,
-// not even a new title.
+// Nothing that's recorded after a closing may alter a history, not even a new title.
 fn until_closed(entries: [Entry], id: CertificateId) -> [Entry] {
   closing = entries.find_where(entry => {
     entry.change is :close(closed, _) | :reissue(closed, _, _) and closed == id
