@@ -126,6 +126,30 @@ test "a veteran is passed over once an objection is approved" with scenarios {
   })
 }
 
+test "an approved pass-over on a new journal prints each of its steps" with scenarios {
+  scenarios.run(main, autostart: false, () => {
+    expect run("init") == "The journal is ready.\n"
+    expect run("create typist --title 'Typist I'") == "Created register typist.\n"
+    expect run("add typist cal --name 'Cal Cho' --score 88.5 --applied 2026-11-02")
+      == "Added cal to typist.\n"
+    expect run(
+      "add typist bob --name 'Bob Bay' --score 88.75 --applied 2026-11-03 --preference cps"
+    ) == "Added bob to typist.\n"
+    expect run("issue typist 2027/T-1 --to 'L. Ito' --names 5") == """
+      Issued certificate 2027/T-1 from typist to L. Ito.
+      Rank  Id   Score  Preference  Applied     Name
+         1  bob  88.75  CPS         2026-11-03  Bob Bay
+         2  cal  88.50  -           2026-11-02  Cal Cho
+
+      """
+    expect run("object 2027/T-1 bob --reason 'Lacks the required license'")
+      == "Filed an objection to bob on certificate 2027/T-1.\n"
+    expect run("approve 2027/T-1 bob --by 'R. Hale' --reason 'Confirmed with the board'")
+      == "The objection to bob on certificate 2027/T-1 is approved.\n"
+    expect run("select 2027/T-1 cal") == "Closed certificate 2027/T-1: selected cal\n"
+  })
+}
+
 test "a certificate is listed as outstanding until it's closed" with scenarios {
   with_clerks(() => {
     for id in ["c1", "c2", "c3"] { _ = run("issue clerk {id} --to Gray") }
