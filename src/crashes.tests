@@ -50,7 +50,7 @@ test "whatever fails, init can be run again" with scenarios {
   ]))
 }
 
-// Opening the log takes three syncs, so the fourth saves the entry, and the fifth the tally.
+// Opening the log takes three syncs, so the fourth saves the entry, and the fifth the count.
 table Failure    | fault: scenarios.DiskFault | exit_code: Int {
   full           | :full                      | 3
   broken         | :error                     | 3
@@ -122,7 +122,7 @@ test "damage gets advice that staff can follow" with scenarios {
 }
 
 // The log writes a mark after its last entry, which a power failure may lose. Without that, damage
-// to the last entry looks like a write that was cut short, and only the tally shows it.
+// to the last entry looks like a write that was cut short, and only the count shows it.
 test "whichever byte of an entry is changed, every command gives that advice" with scenarios {
   command = each("data create typist --title Typist", "data init", "data registers")
   has_mark = each(true, false)
@@ -197,7 +197,7 @@ const no_count = "eligibles: journal.count is missing, so entries may have been 
 const no_count_warning =
   "eligibles: warning: journal.count is missing, so check that the latest changes are there\n"
 
-test "nor does a copy that lacks the tally too" with scenarios {
+test "nor does a copy that lacks the count too" with scenarios {
   with_two_certificates(() => {
     journal = read_file_bytes("data/journal.0") else panic("there's a journal")
     _ = run("select c1 ann")
@@ -209,7 +209,7 @@ test "nor does a copy that lacks the tally too" with scenarios {
   })
 }
 
-test "empty files with no tally are refused until init accepts them" with scenarios {
+test "empty files with no count are refused until init accepts them" with scenarios {
   scenarios.run(main.main, autostart: false, () => {
     for name in ["data/journal.0", "data/journal.1"] { write_file(name, []) }
     expect run_command("data create clerk --title 'Clerk II'")
@@ -271,7 +271,7 @@ fn all_commands_but_init() -> List<Text> {
   Write.all.map(write => Text(write.arguments)) + reports + others
 }
 
-test "with no tally, every command but init is refused and changes no file" with scenarios {
+test "with no count, every command but init is refused and changes no file" with scenarios {
   harm = each(Harm.all)
   with_two_certificates(() => {
     harm_log(harm)
@@ -322,7 +322,7 @@ test "a copy whose files are empty isn't taken for an empty office" with scenari
   })
 }
 
-test "init warns of a journal with no tally, keeps its entries and starts one" with scenarios {
+test "init warns of a journal with no count, keeps its entries and starts one" with scenarios {
   with_two_certificates(() => {
     printed = run("history c2")
     scenarios.remove_file("data/journal.count")
@@ -335,14 +335,14 @@ test "init warns of a journal with no tally, keeps its entries and starts one" w
   })
 }
 
-test "whatever fails, init accepts a journal with no tally wholly or not at all" with scenarios {
+test "whatever fails, init accepts a journal with no count wholly or not at all" with scenarios {
   with_two_certificates(() => {
     scenarios.remove_file("data/journal.count")
     check_all_or_nothing("data init", reads: state)
   })
 }
 
-test "a log that's gone is reported for as long as its tally is there" with scenarios {
+test "a log that's gone is reported for as long as its count is there" with scenarios {
   with_two_certificates(() => {
     for name in ["data/journal.0", "data/journal.1"] { scenarios.remove_file(name) }
     expect run_command("data init").exit_code == 3

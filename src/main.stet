@@ -5,8 +5,8 @@ import command/options { Options }
 import command/staff
 import rules/office { Office }
 import server/wal
+import storage/count_file
 import storage/journal
-import storage/tally
 import storage/turns
 
 // Whichever command saves a certificate, it has the top of its register as that stands just then.
@@ -38,7 +38,7 @@ claim never uses files except [
   files.read,
   io.make_private_folders,
   io.sync_all,
-  tally.save,
+  count_file.save,
   turns.make_queue,
   turns.wait_for,
   wal.BlockingLog.append,

@@ -22,7 +22,7 @@ pub fn report_journal_error(problem: JournalError) -> u8 {
 
   match problem {
     :missing => report(:journal_failed, "that folder has no journal (`init` starts one)")
-    :no_tally => report(
+    :no_count => report(
       :journal_failed,
       "journal.count is missing, so entries may have been lost. Restore a backup, or run `init` to accept the journal as it is",
     )

@@ -7,8 +7,8 @@ import rules/changes { Change, Refusal }
 import rules/office { Office }
 import rules/ranking { Eligible }
 import server/wal
+import storage/count_file
 import storage/journal { JournalError }
-import storage/tally
 import ./history
 import ./options { Command, Rule, Titled, Why }
 import ./problems
@@ -92,11 +92,11 @@ fn perform(folder: Path, command: Command) -> Text {
 
   claim if succeeds and is_change(command) { journal.commit returned _ }
 
-  // Only `init` accepts a journal that has no tally. No other command opens it to write, or starts
+  // Only `init` accepts a journal that has no count. No other command opens it to write, or starts
   // one.
-  claim if succeeds and command is not :init { tally.load returned some(_) }
-  claim before wal.open_blocking(_, _, _) { command is :init or tally.load returned some(_) }
-  claim before tally.save(_, _) { command is :init or tally.load returned some(_) }
+  claim if succeeds and command is not :init { count_file.load returned some(_) }
+  claim before wal.open_blocking(_, _, _) { command is :init or count_file.load returned some(_) }
+  claim before count_file.save(_, _) { command is :init or count_file.load returned some(_) }
 
   // `run` needs this for its exit code 4.
   claim if fails JournalError.maybe_saved(_) { wal.BlockingLog.append called }

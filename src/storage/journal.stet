@@ -8,7 +8,7 @@ import io
 import rules/changes { Change, Refusal }
 import rules/office { Office, same_changes_give_the_same_office, session }
 import server/wal
-import ./tally
+import ./count_file
 import ./turns
 
 const log_name = "journal"
@@ -20,7 +20,7 @@ pub Entry is Bytes { is_saved = true }
 // `damaged` leaves out the log's own message, whose advice is for programmers.
 pub type JournalError =
   | missing
-  | no_tally
+  | no_count
   | damaged
   | lost_files(List<Text>)
   | lost_entries(had: Int, left: Int)
@@ -28,15 +28,15 @@ pub type JournalError =
   | not_saved(error.Error)
   | maybe_saved(error.Error)
 
-// Makes an empty journal in `folder`, or accepts the one that's there, even if it has no tally.
+// Makes an empty journal in `folder`, or accepts the one that's there, even if it has no count.
 pub fn init(folder: Path) {
   io.make_private_folders(folder)
   turns.make_queue(folder)
   _turn = turns.wait_for(folder, :change)
 
-  // The tally comes first, so that a crash doesn't leave a log without one.
-  if missing_log_files(folder).size == 2 { tally.start(folder) }
-  counted = tally.load(folder) catch e { fail JournalError.unreadable(e) }
+  // The count comes first, so that a crash doesn't leave a log without one.
+  if missing_log_files(folder).size == 2 { count_file.start(folder) }
+  counted = count_file.load(folder) catch e { fail JournalError.unreadable(e) }
 
   // This opens a journal that's already there too, since an interrupted run may not have synced it.
   session((edit office) => {
@@ -54,7 +54,7 @@ pub fn init(folder: Path) {
       )
     }
 
-    update_tally(folder, log, counted, entry_count)
+    update_count(folder, log, counted, entry_count)
   })
 }
 
@@ -116,9 +116,9 @@ pub fn commit<E>(folder: Path, propose: fn(Office) -> Change fails E) -> Change 
 
   claim never uses wal.BlockingLog.append except [append]
 
-  // Nor is one confirmed until the tally has been saved after it.
+  // Nor is one confirmed until the count has been saved after it.
   claim if succeeds {
-    after append(_, _) returned _ { tally.save returned _ }
+    after append(_, _) returned _ { count_file.save returned _ }
   }
 
   // A change is only in doubt once the log has been given it.
@@ -135,7 +135,7 @@ pub fn commit<E>(folder: Path, propose: fn(Office) -> Change fails E) -> Change 
   check_folder(folder)
 
   // An earlier version's journal has no queue. One that lacks another file has to be left as it is.
-  if missing_log_files(folder).is_empty() and tally.exists(folder) { turns.make_queue(folder) }
+  if missing_log_files(folder).is_empty() and count_file.exists(folder) { turns.make_queue(folder) }
   _turn = turns.wait_for(folder, :change)
   counted = check_files(folder)
 
@@ -150,16 +150,16 @@ pub fn commit<E>(folder: Path, propose: fn(Office) -> Change fails E) -> Change 
       fail if e.cause is :damaged { JournalError.damaged } else { JournalError.unreadable(e) }
     }
 
-    update_tally(folder, log, counted, entry_count)
+    update_count(folder, log, counted, entry_count)
     change = propose(office)
     apply_and_save(edit office, edit log, change)
-    tally.save(folder, entry_count + 1) catch e { fail JournalError.maybe_saved(e.error()) }
+    count_file.save(folder, entry_count + 1) catch e { fail JournalError.maybe_saved(e.error()) }
     change
   })
 }
 
 // Checks a log that was just opened, and counts any entry that an interrupted command left in it.
-fn update_tally(folder: Path, log: wal.BlockingLog, counted: Int?, entry_count: Int) {
+fn update_count(folder: Path, log: wal.BlockingLog, counted: Int?, entry_count: Int) {
   // `commit` needs this, since the log hasn't been given its change yet.
   claim never fails JournalError.maybe_saved(_)
   claim never fails JournalError.missing
@@ -172,7 +172,7 @@ fn update_tally(folder: Path, log: wal.BlockingLog, counted: Int?, entry_count: 
     fail JournalError.not_saved(error.other("the disk has no room to mend the journal"))
   }
 
-  tally.save(folder, entry_count)
+  count_file.save(folder, entry_count)
 }
 
 fn check_none_lost(counted: Int, entry_count: Int) {
@@ -196,29 +196,32 @@ fn missing_log_files(folder: Path) -> List<Text> {
 // Fails if there's no sign of a journal. The log would make a new one in any folder, and so hide a
 // mistyped path.
 fn check_folder(folder: Path) {
-  claim if fails JournalError(problem) { problem is :missing and tally.exists returned false }
+  claim if fails JournalError(problem) { problem is :missing and count_file.exists returned false }
 
-  if missing_log_files(folder).size == 2 and not tally.exists(folder) { fail JournalError.missing }
+  if missing_log_files(folder).size == 2 and not count_file.exists(folder) {
+    fail JournalError.missing
+  }
 }
 
-// Fails unless the journal has all of its files, and returns its tally. This has to come before the
+// Fails unless the journal has all of its files, and returns its count. This has to come before the
 // log is opened, which may change it.
 fn check_files(folder: Path) -> Int {
-  claim if fails JournalError.missing { tally.load returned some(0) }
+  claim if fails JournalError.missing { count_file.load returned some(0) }
 
-  counted =
-    (tally.load(folder) catch e { fail JournalError.unreadable(e) }) else fail JournalError.no_tally
+  counted = (count_file.load(folder) catch e { fail JournalError.unreadable(e) })
+    else fail JournalError.no_count
 
   lost = missing_log_files(folder)
   if lost.is_empty() { return counted }
 
-  // An interrupted `init` may leave a tally of zero without them, and can just be run again.
+  // An interrupted `init` may leave a count of zero without them, and can just be run again.
   fail if counted == 0 { JournalError.missing } else { JournalError.lost_files(lost) }
 }
 
-// A folder is only said to have no journal if its tally was found to be zero, or not to be there.
+// A folder is only said to have no journal if its count was found to be zero, or not to be there.
 spec fn counted_nothing() -> Bool {
-  tally.load returned some(0) or (tally.load never called and tally.exists returned false)
+  count_file.load returned some(0)
+    or (count_file.load never called and count_file.exists returned false)
 }
 
 // Returns whether a replay has gained just one change, which is the one that was saved in `record`.

@@ -132,7 +132,7 @@ fn position_of(contents: [u8], n: Int) -> Int {
   contents.find_bytes("Title {n} ") else panic("that entry was saved")
 }
 
-// Returns none if the journal is reported as damaged. A tally that's damaged is `unreadable`.
+// Returns none if the journal is reported as damaged. A count that's damaged is `unreadable`.
 fn changes_unless_damaged() -> List<Change>? {
   saved_changes() catch JournalError.damaged
       | JournalError.lost_entries(_, _)

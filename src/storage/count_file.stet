@@ -1,5 +1,5 @@
-// The number of entries that are known to be on disk, which is kept in a file beside the log. The
-// log alone can't tell a lost end from a write that a crash cut short.
+// The count is the number of entries that are known to be on disk, and is kept in a file beside the
+// log. The log alone can't tell a lost end from a write that a crash cut short.
 //
 // It's saved after the entries that it counts. So a crash may leave it behind, but never ahead.
 import error
@@ -7,7 +7,7 @@ import io
 
 const file_name = "journal.count"
 
-// Returns none if there's no tally.
+// Returns none if there's no count.
 pub fn load(folder: Path) -> Int? fails error.Error {
   claim if succeeds { (result is not none) == (io.read returned _) }
 
@@ -17,17 +17,15 @@ pub fn load(folder: Path) -> Int? fails error.Error {
   }
 
   // Without the line's end, a number that was cut short would pass for a smaller one.
-  tally = saved.strip_suffix("\n")?.parse_digits(10)
+  saved.strip_suffix("\n")?.parse_digits(10)
     else fail error.other("{file_name} is damaged. Restore a backup, or see README.md")
-
-  tally
 }
 
 pub fn save(folder: Path, entry_count: Int) {
   io.save_private("{folder}/{file_name}", "{entry_count}\n")
 }
 
-// Starts a tally at zero. One that's already there is kept, since it shows that a log was lost.
+// Starts a count at zero. One that's already there is kept, since it shows that a log was lost.
 pub fn start(folder: Path) {
   if not exists(folder) { save(folder, 0) }
 }
