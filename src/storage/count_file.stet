@@ -25,9 +25,4 @@ pub fn save(folder: Path, entry_count: Int) {
   io.save_private("{folder}/{file_name}", "{entry_count}\n")
 }
 
-// Starts a count at zero. One that's already there is kept, since it shows that a log was lost.
-pub fn start(folder: Path) {
-  if not exists(folder) { save(folder, 0) }
-}
-
 pub fn exists(folder: Path) -> Bool { io.exists("{folder}/{file_name}") }

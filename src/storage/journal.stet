@@ -9,9 +9,8 @@ import rules/changes { Change, Refusal }
 import rules/office { Office, same_changes_give_the_same_office, session }
 import server/wal
 import ./count_file
-import ./turns
-
-const log_name = "journal"
+import ./inventory { log_name }
+import ./turns { Purpose, Turn }
 
 pub data Entry { at: Moment, change: Change }
 
@@ -28,24 +27,23 @@ pub type JournalError =
   | not_saved(error.Error)
   | maybe_saved(error.Error)
 
-// Makes an empty journal in `folder`, or accepts the one that's there, even if it has no count.
+// Makes an empty journal in `folder`, or accepts the one that's there, even if it has no count. It
+// doesn't begin with `enter`, since it's the one command that may find files missing.
 pub fn init(folder: Path) {
   io.make_private_folders(folder)
   turns.make_queue(folder)
   _turn = turns.wait_for(folder, :change)
 
-  // The count comes first, so that a crash doesn't leave a log without one.
-  if missing_log_files(folder).size == 2 { count_file.start(folder) }
-  counted = count_file.load(folder) catch e { fail JournalError.unreadable(e) }
+  // The count comes first, so that a crash doesn't leave a log without one. A count that's already
+  // there is kept, since it shows that a log was lost.
+  if inventory.has_no_files(folder) { count_file.save(folder, 0) }
+  counted = load_count(folder)
 
   // This opens a journal that's already there too, since an interrupted run may not have synced it.
   session((edit office) => {
-    var entry_count = 0
-    log = wal.open_blocking(folder, log_name, record => {
-      entry_count += 1
-      replay(edit office, record) is not none
-    }) catch e {
-      fail if e.cause is :damaged { JournalError.damaged } else { JournalError.not_saved(e) }
+    // There may have been no log to read, so a failure is reported as one to save it.
+    (log, entry_count) = open_log(edit office, folder) catch JournalError.unreadable(e) {
+      fail JournalError.not_saved(e)
     }
 
     if counted is none {
@@ -65,27 +63,16 @@ pub fn read<R: Owned, E>(folder: Path, look: fn(Office, [Entry]) -> R fails E) -
 
   claim if fails JournalError.missing { counted_nothing() }
 
-  check_folder(folder)
-  _turn = turns.wait_for(folder, :report)
-  counted = check_files(folder)
+  (_turn, counted) = enter(folder, :report)
 
   // A save that failed may have taken its entry back without a sync, and then a power failure could
   // restore it. A disk that can't sync can still be read, as a backup may have to be.
-  io.sync_all(["{folder}/{log_name}.0", "{folder}/{log_name}.1"]) catch e {
+  io.sync_all(inventory.log_paths(folder)) catch e {
     Log.line("eligibles: warning: the journal couldn't be synced, so it may yet change: {e}")
   }
 
   session((edit office) => {
-    var entries = List<Entry>()
-    wal.read(folder, log_name, record => {
-      claim if result { took_in(record, old office.changes, office.changes) }
-
-      entries.push(replay(edit office, record) else return false)
-      true
-    }) catch e {
-      fail if e.cause is :damaged { JournalError.damaged } else { JournalError.unreadable(e) }
-    }
-
+    entries = read_log(edit office, folder)
     check_none_lost(counted, entries.size)
 
     // If that entry's own sync failed, a later one doesn't save it. Only a writer can mend that.
@@ -132,30 +119,84 @@ pub fn commit<E>(folder: Path, propose: fn(Office) -> Change fails E) -> Change 
     apply_and_save failed Refusal or Office.draft failed _ or Office.draft_reissue failed _
   }
 
-  check_folder(folder)
-
-  // An earlier version's journal has no queue. One that lacks another file has to be left as it is.
-  if missing_log_files(folder).is_empty() and count_file.exists(folder) { turns.make_queue(folder) }
-  _turn = turns.wait_for(folder, :change)
-  counted = check_files(folder)
-
+  (_turn, counted) = enter(folder, :change)
   session((edit office) => {
-    var entry_count = 0
-    var log = wal.open_blocking(folder, log_name, record => {
-      claim if result { took_in(record, old office.changes, office.changes) }
-
-      entry_count += 1
-      replay(edit office, record) is not none
-    }) catch e {
-      fail if e.cause is :damaged { JournalError.damaged } else { JournalError.unreadable(e) }
-    }
-
+    var (log, entry_count) = open_log(edit office, folder)
     update_count(folder, log, counted, entry_count)
     change = propose(office)
     apply_and_save(edit office, edit log, change)
     count_file.save(folder, entry_count + 1) catch e { fail JournalError.maybe_saved(e.error()) }
     change
   })
+}
+
+// Waits for a turn at a journal that has all of its files, and returns that turn and the count.
+// This has to come before the log is opened, which would make any file that's missing.
+fn enter(folder: Path, purpose: Purpose) -> (Turn, Int) {
+  claim never fails JournalError.maybe_saved(_)
+  claim if fails JournalError.missing { counted_nothing() }
+
+  // A mistyped path is refused at once, as there may be no folder to lock.
+  if inventory.has_no_files(folder) { fail JournalError.missing }
+
+  // An earlier version's journal has no queue. One that lacks another file has to be left as it is.
+  if purpose == :change and inventory.has_all_files(folder) { turns.make_queue(folder) }
+  turn = turns.wait_for(folder, purpose)
+
+  // The files are looked at again, since an `init` may have been making them until now.
+  counted = load_count(folder) else fail JournalError.no_count
+  lost = inventory.missing_log_files(folder)
+  if lost.is_empty() { return (turn, counted) }
+
+  // An interrupted `init` may leave a count of zero without them, and can just be run again.
+  fail if counted == 0 { JournalError.missing } else { JournalError.lost_files(lost) }
+}
+
+// A folder is only said to have no journal if its count was found to be zero, or not to be there.
+spec fn counted_nothing() -> Bool {
+  count_file.load returned some(0)
+    or (count_file.load never called and count_file.exists returned false)
+}
+
+fn load_count(folder: Path) -> Int? {
+  count_file.load(folder) catch e { fail JournalError.unreadable(e) }
+}
+
+// Replays the log into `office` without changing any file, and returns its entries.
+fn read_log(edit office: Office, folder: Path) -> List<Entry> {
+  var entries = List<Entry>()
+  wal.read(folder, log_name, record => {
+    claim if result { took_in(record, old office.changes, office.changes) }
+
+    entries.push(replay(edit office, record) else return false)
+    true
+  }) catch e {
+    fail replay_error(e)
+  }
+
+  entries
+}
+
+// Replays the log into `office`, and opens it to write, which may mend an unfinished end. It
+// returns just the number of entries, since a change has no use for the entries themselves.
+fn open_log(edit office: Office, folder: Path) -> (wal.BlockingLog, Int) {
+  claim if fails JournalError(problem) { problem is :damaged | :unreadable(_) }
+
+  var entry_count = 0
+  log = wal.open_blocking(folder, log_name, record => {
+    claim if result { took_in(record, old office.changes, office.changes) }
+
+    entry_count += 1
+    replay(edit office, record) is not none
+  }) catch e {
+    fail replay_error(e)
+  }
+
+  (log, entry_count)
+}
+
+fn replay_error(problem: error.Error) -> JournalError {
+  if problem.cause is :damaged { :damaged } else { :unreadable(problem) }
 }
 
 // Checks a log that was just opened, and counts any entry that an interrupted command left in it.
@@ -187,41 +228,6 @@ fn apply_and_save(edit office: Office, edit log: wal.BlockingLog, change: Change
 
   office.apply(change)
   append(edit log, change)
-}
-
-fn missing_log_files(folder: Path) -> List<Text> {
-  ["{log_name}.0", "{log_name}.1"].filter(name => not io.exists("{folder}/{name}"))
-}
-
-// Fails if there's no sign of a journal. The log would make a new one in any folder, and so hide a
-// mistyped path.
-fn check_folder(folder: Path) {
-  claim if fails JournalError(problem) { problem is :missing and count_file.exists returned false }
-
-  if missing_log_files(folder).size == 2 and not count_file.exists(folder) {
-    fail JournalError.missing
-  }
-}
-
-// Fails unless the journal has all of its files, and returns its count. This has to come before the
-// log is opened, which may change it.
-fn check_files(folder: Path) -> Int {
-  claim if fails JournalError.missing { count_file.load returned some(0) }
-
-  counted = (count_file.load(folder) catch e { fail JournalError.unreadable(e) })
-    else fail JournalError.no_count
-
-  lost = missing_log_files(folder)
-  if lost.is_empty() { return counted }
-
-  // An interrupted `init` may leave a count of zero without them, and can just be run again.
-  fail if counted == 0 { JournalError.missing } else { JournalError.lost_files(lost) }
-}
-
-// A folder is only said to have no journal if its count was found to be zero, or not to be there.
-spec fn counted_nothing() -> Bool {
-  count_file.load returned some(0)
-    or (count_file.load never called and count_file.exists returned false)
 }
 
 // Returns whether a replay has gained just one change, which is the one that was saved in `record`.
