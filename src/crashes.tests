@@ -2,13 +2,11 @@
 import server/scenarios {
   CommandResult, check_all_or_nothing, check_concurrent, read_file_bytes, run_command, write_file,
 }
-import ./main
-import ./sessions { expect_refusal, run, set_up_clerks }
+import ./sessions { expect_refusal, on_new_machine, run, with_clerks }
 
 // The second certificate has an objection that's waiting for a ruling.
 fn with_two_certificates(scene: fn()) {
-  scenarios.run(main.main, autostart: false, () => {
-    set_up_clerks()
+  with_clerks(() => {
     _ = run("issue clerk c1 --to Gray")
     _ = run("issue clerk c2 --to Moss")
     _ = run("object c2 bob --reason Unlicensed")
@@ -45,9 +43,7 @@ test "whatever fails, a declination is withdrawn wholly or not at all" with scen
 }
 
 test "whatever fails, init can be run again" with scenarios {
-  scenarios.run(main.main, autostart: false, () => check_all_or_nothing("data init", reads: [
-    "data registers",
-  ]))
+  on_new_machine(() => check_all_or_nothing("data init", reads: ["data registers"]))
 }
 
 // Opening the log takes three syncs, so the fourth saves the entry, and the fifth the count.
@@ -126,7 +122,7 @@ test "damage gets advice that staff can follow" with scenarios {
 test "whichever byte of an entry is changed, every command gives that advice" with scenarios {
   command = each("data create typist --title Typist", "data init", "data registers")
   has_mark = each(true, false)
-  scenarios.run(main.main, autostart: false, () => {
+  on_new_machine(() => {
     expect run_command("data init").exit_code == 0
     _ = run("create clerk --title Clerk")
     _ = run("add clerk ann --name Ann --score 95 --applied 2026-11-04")
@@ -210,7 +206,7 @@ test "nor does a copy that lacks the count too" with scenarios {
 }
 
 test "empty files with no count are refused until init accepts them" with scenarios {
-  scenarios.run(main.main, autostart: false, () => {
+  on_new_machine(() => {
     for name in ["data/journal.0", "data/journal.1"] { write_file(name, []) }
     expect run_command("data create clerk --title 'Clerk II'")
       == CommandResult { exit_code: 3, stderr: no_count }

@@ -1,12 +1,10 @@
 // Declinations, through the real command. The register ranks Ann, Bob (a veteran), Cal and Dee.
 import server/scenarios
-import ./main
-import ./sessions { bob_is_passed_over, events_in, expect_refusal, run, run_all, set_up_clerks }
+import ./sessions { bob_is_passed_over, events_in, expect_refusal, run, run_all, with_clerks }
 
 // Certificate c1 names Ann, Bob and Cal.
-fn with_certificate(scene: fn()) {
-  scenarios.run(main.main, autostart: false, () => {
-    set_up_clerks()
+fn with_top_three(scene: fn()) {
+  with_clerks(() => {
     run_all(["issue clerk c1 --to Gray"])
     scene()
   })
@@ -14,7 +12,7 @@ fn with_certificate(scene: fn()) {
 
 test "someone who declined can't be selected from that certificate, and loses nothing else"
     with scenarios {
-  with_certificate(() => {
+  with_top_three(() => {
     _ = run("issue clerk c2 --to Moss")
     ranking = run("list clerk")
     expect run("decline c1 ann --reason Busy") == "Recorded that ann declined certificate c1.\n"
@@ -29,7 +27,7 @@ test "someone who declined can't be selected from that certificate, and loses no
 
 test "only an open certificate's names can decline, once, even if they've left the register"
     with scenarios {
-  with_certificate(() => {
+  with_top_three(() => {
     expect_refusal("decline c2 ann --reason Busy", "there's no certificate c2")
     expect_refusal("decline c1 dee --reason Busy", "dee isn't on the certificate")
     run_all(["strike clerk ann --reason Moved", "decline c1 ann --reason Busy"])
@@ -40,7 +38,7 @@ test "only an open certificate's names can decline, once, even if they've left t
 }
 
 test "a veteran who declined blocks a nonveteran until an objection is approved" with scenarios {
-  with_certificate(() => {
+  with_top_three(() => {
     _ = run("decline c1 bob --reason Busy")
     expect_refusal("select c1 cal", bob_is_passed_over)
     expect_refusal("select c1 cal bob", "bob has declined the certificate")
@@ -50,7 +48,7 @@ test "a veteran who declined blocks a nonveteran until an objection is approved"
 }
 
 test "an open certificate's status says who has declined, in rank order" with scenarios {
-  with_certificate(() => {
+  with_top_three(() => {
     run_all([
       "add clerk zoe --name 'Zoe Zed' --score 99 --applied 2026-11-05",
       "issue clerk c2 --to Moss",
@@ -76,7 +74,7 @@ test "an open certificate's status says who has declined, in rank order" with sc
 
 test "once a declination is withdrawn, the candidate may decline again or be selected"
     with scenarios {
-  with_certificate(() => {
+  with_top_three(() => {
     _ = run("decline c1 bob --reason 'No reply'")
     expect run("reconsider c1 bob --reason 'Replied late'")
       == "Withdrew the declination by bob on certificate c1.\n"
@@ -97,7 +95,7 @@ test "once a declination is withdrawn, the candidate may decline again or be sel
 }
 
 test "only a declination that stands on that open certificate can be withdrawn" with scenarios {
-  with_certificate(() => {
+  with_top_three(() => {
     run_all(["issue clerk c2 --to Moss", "decline c1 ann --reason Busy"])
     expect_refusal("reconsider c3 ann --reason Free", "there's no certificate c3")
     expect_refusal(

@@ -1,12 +1,7 @@
 // These tests run the real main on a simulated machine. Each command replays the journal.
 import server/scenarios { CommandResult, run_command }
-import ./sessions { bob_is_passed_over, events_in, expect_refusal, run, run_all, set_up_clerks }
-
-fn with_clerks(scene: fn()) {
-  scenarios.run(main, autostart: false, () => {
-    set_up_clerks()
-    scene()
-  })
+import ./sessions {
+  bob_is_passed_over, events_in, expect_refusal, on_new_machine, run, run_all, with_clerks,
 }
 
 test "a register is printed in rank order" with scenarios {
@@ -127,7 +122,7 @@ test "a veteran is passed over once an objection is approved" with scenarios {
 }
 
 test "an approved pass-over on a new journal prints each of its steps" with scenarios {
-  scenarios.run(main, autostart: false, () => {
+  on_new_machine(() => {
     expect run("init") == "The journal is ready.\n"
     expect run("create typist --title 'Typist I'") == "Created register typist.\n"
     expect run("add typist cal --name 'Cal Cho' --score 88.5 --applied 2026-11-02")
@@ -173,7 +168,7 @@ test "a certificate is listed as outstanding until it's closed" with scenarios {
 
 test "a history has all that bore on the certificate while it was open" with scenarios {
   with_clerks(() => {
-    for command in [
+    run_all([
       "strike clerk dee --reason 'Before the issue'",
       "create typist --title Typist",
       "add typist cal --name 'Cal Cho' --score 70 --applied 2026-11-02",
@@ -193,10 +188,7 @@ test "a history has all that bore on the certificate while it was open" with sce
       "approve c1 bob --by Hale --reason Confirmed",
       "select c1 cal",
       "strike clerk bob --reason 'After the closing'",
-    ] {
-      _ = run(command)
-      scenarios.move_clock(1h)
-    }
+    ])
 
     expect run("history c1") == """
       Certificate c1 from clerk (Clerk II)
@@ -225,7 +217,7 @@ test "a history has all that bore on the certificate while it was open" with sce
 test "a history leaves out other registers, and people who aren't on the certificate"
     with scenarios {
   with_clerks(() => {
-    for command in [
+    run_all([
       "create typist --title Typist",
       "issue clerk c1 --to Gray --names 2",
       "issue clerk c2 --to Moss",
@@ -233,9 +225,7 @@ test "a history leaves out other registers, and people who aren't on the certifi
       "strike typist ann --reason 'On another register'",
       "strike clerk dee --reason 'Not on the certificate'",
       "select c2 cal bob",
-    ] {
-      _ = run(command)
-    }
+    ])
 
     expect events_in(run("history c1")) == ["Issued to Gray", "Certificate c2 selected bob"]
   })
@@ -243,7 +233,7 @@ test "a history leaves out other registers, and people who aren't on the certifi
 
 test "a history shows who was struck to make way, and follows them until the closing"
     with scenarios {
-  scenarios.run(main, autostart: false, () => {
+  on_new_machine(() => {
     run_all([
       "init",
       "create clerk --title 'Clerk II'",

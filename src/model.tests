@@ -1,8 +1,7 @@
 // Compares the real command with a plain model that's written from the spec and NOTES.md. The model
 // stays in memory while every command replays the journal, so this also tests replay.
 import server/scenarios { run_command }
-import ./main
-import ./sessions { events_in, run }
+import ./sessions { events_in, on_new_machine, run }
 
 type Exam = clerk | typist
 type Who = a | b | c | d
@@ -358,7 +357,7 @@ fn expect_true_restorations(history: Str, steps: [Step]) {
 
 // Takes the steps in both. A history also has to stay just as it was when its certificate closed.
 fn expect_agreement(steps: [Step]) {
-  scenarios.run(main.main, autostart: false, () => {
+  on_new_machine(() => {
     _ = run("init")
     for exam in Exam.all { _ = run("create {exam.name} --title T") }
     var model = Model {}, at_closing = Map<Number, Text>()

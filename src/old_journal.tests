@@ -2,8 +2,7 @@
 // asked for.
 import codec
 import server/scenarios { write_file }
-import ./main
-import ./sessions { events_in, ids_in, run, run_all }
+import ./sessions { events_in, ids_in, on_new_machine, run, run_all }
 
 // It added Ann, Bob (a veteran) and Cal to the register clerk, struck Cal, and then ran
 // `issue clerk c1 --to Gray --names 5`.
@@ -23,7 +22,7 @@ const log_in_hex: List<Text> = [
 fn with_old_journal(scene: fn()) { with_journal(log_in_hex, 6, scene) }
 
 fn with_journal(hex: [Text], entry_count: Int, scene: fn()) {
-  scenarios.run(main.main, autostart: false, () => {
+  on_new_machine(() => {
     var log = codec.from_hex(hex.join("")) else panic("that's hex")
     log.grow_to(4096, 0)
     write_file("data/journal.0", log)

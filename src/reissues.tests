@@ -1,21 +1,19 @@
 // Reissues, through the real command.
 import server/scenarios { run_command }
-import ./main
 import ./sessions {
-  bob_is_passed_over, events_in, expect_refusal, ids_in, run, run_all, set_up_clerks,
+  bob_is_passed_over, events_in, expect_refusal, ids_in, on_new_machine, run, run_all, with_clerks,
 }
 
 // The register ranks Ann, Bob (a veteran), Cal and Dee. Certificate c1 asked for the first two.
-fn with_certificate(scene: fn()) {
-  scenarios.run(main.main, autostart: false, () => {
-    set_up_clerks()
+fn with_top_two(scene: fn()) {
+  with_clerks(() => {
     run_all(["issue clerk c1 --to Gray --names 2"])
     scene()
   })
 }
 
 test "a reissue reaches the nonveteran whom a veteran's declination left blocked" with scenarios {
-  scenarios.run(main.main, autostart: false, () => {
+  on_new_machine(() => {
     run_all([
       "init",
       "create clerk --title 'Clerk II'",
@@ -56,7 +54,7 @@ test "a reissue reaches the nonveteran whom a veteran's declination left blocked
 }
 
 test "a reissue asks for as many names as before, even if there were too few" with scenarios {
-  with_certificate(() => {
+  with_top_two(() => {
     expect ids_in(run("reissue c1 c2")) == "ann bob"
     expect ids_in(run("reissue c2 c3 --names 5")) == "ann bob cal dee"
     for id in ["eve", "fay"] {
@@ -70,7 +68,7 @@ test "a reissue asks for as many names as before, even if there were too few" wi
 
 test "declinations pass down a chain, whatever becomes of the entry, but not to a plain issue"
     with scenarios {
-  with_certificate(() => {
+  with_top_two(() => {
     run_all(["decline c1 ann --reason Busy", "reissue c1 c2", "decline c2 bob --reason Busy"])
     run_all([
       "strike clerk ann --reason 'Wrong score'",
@@ -83,7 +81,7 @@ test "declinations pass down a chain, whatever becomes of the entry, but not to 
 }
 
 test "withdrawing an inherited declination only matters to the next reissue" with scenarios {
-  with_certificate(() => {
+  with_top_two(() => {
     run_all(["decline c1 bob --reason Busy", "reissue c1 c2", "reconsider c2 bob --reason Free"])
     expect ids_in(run("history c2")) == "ann cal"
     expect_refusal(
@@ -99,7 +97,7 @@ test "withdrawing an inherited declination only matters to the next reissue" wit
 }
 
 test "objections and approvals don't carry over" with scenarios {
-  with_certificate(() => {
+  with_top_two(() => {
     _ = run("object c1 bob --reason Unlicensed")
     if each(true, false) { _ = run("approve c1 bob --by Hale --reason Confirmed") }
     _ = run("reissue c1 c2 --names 3")
@@ -109,7 +107,7 @@ test "objections and approvals don't carry over" with scenarios {
 }
 
 test "a refused reissue leaves the old certificate open" with scenarios {
-  with_certificate(() => {
+  with_top_two(() => {
     run_all(["issue clerk c2 --to Moss", "cancel c2 --reason Duplicate"])
     expect_refusal("reissue c9 c3", "there's no certificate c9")
     expect_refusal("reissue c2 c3", "certificate c2 is closed")
@@ -125,7 +123,7 @@ test "a refused reissue leaves the old certificate open" with scenarios {
 
 test "a history lists what was inherited among the strikes, and follows those candidates"
     with scenarios {
-  with_certificate(() => {
+  with_top_two(() => {
     run_all([
       "decline c1 bob --reason 'No reply'",
       "reissue c1 c2 --names 3",

@@ -1,5 +1,22 @@
 // Helpers for the tests that run the real command on a simulated machine.
 import server/scenarios { CommandResult, run_command }
+import ./main
+
+// Runs `scene` on a machine that has no journal yet.
+pub fn on_new_machine(scene: fn()) { scenarios.run(main.main, autostart: false, scene) }
+
+// Runs `scene` on a journal whose one register ranks Ann, Bob (a veteran), Cal and Dee.
+pub fn with_clerks(scene: fn()) {
+  on_new_machine(() => {
+    expect run_command("data init").exit_code == 0
+    _ = run("create clerk --title 'Clerk II'")
+    _ = run("add clerk dee --name 'Dee Day' --score 80.5 --applied 2026-11-01")
+    _ = run("add clerk cal --name 'Cal Cho' --score 90 --applied 2026-11-02")
+    _ = run("add clerk bob --name 'Bob Bay' --score 90 --applied 2026-11-03 --preference cp")
+    _ = run("add clerk ann --name 'Ann Ash' --score 95 --applied 2026-11-04")
+    scene()
+  })
+}
 
 // Runs a command that has to succeed, and returns what it prints.
 pub fn run(command: Str) -> Text {
@@ -34,14 +51,4 @@ pub fn ids_in(printed: Str) -> Text {
     .filter(line => line.starts_with("  "))
     .filter_map(row => row.words().get(1))
     .join(" ")
-}
-
-// Makes a register that ranks Ann, Bob (a veteran), Cal and Dee.
-pub fn set_up_clerks() {
-  expect run_command("data init").exit_code == 0
-  _ = run("create clerk --title 'Clerk II'")
-  _ = run("add clerk dee --name 'Dee Day' --score 80.5 --applied 2026-11-01")
-  _ = run("add clerk cal --name 'Cal Cho' --score 90 --applied 2026-11-02")
-  _ = run("add clerk bob --name 'Bob Bay' --score 90 --applied 2026-11-03 --preference cp")
-  _ = run("add clerk ann --name 'Ann Ash' --score 95 --applied 2026-11-04")
 }

@@ -1,19 +1,13 @@
 // Changes of title, through the real command. The register ranks Ann, Bob (a veteran), Cal and Dee.
 import server/scenarios { run_command }
-import ./main
-import ./sessions { bob_is_passed_over, events_in, expect_refusal, run, run_all, set_up_clerks }
-
-fn with_clerks(scene: fn()) {
-  scenarios.run(main.main, autostart: false, () => {
-    set_up_clerks()
-    scene()
-  })
+import ./sessions {
+  bob_is_passed_over, events_in, expect_refusal, on_new_machine, run, run_all, with_clerks,
 }
 
 fn heading(id: Str) -> Text { run("history {id}").lines()[0] }
 
 test "a register is given a new title, but not a blank one or the one that it has" with scenarios {
-  scenarios.run(main.main, autostart: false, () => {
+  on_new_machine(() => {
     expect run("init") == "The journal is ready.\n"
     expect run("create clerk --title 'Clerk II'") == "Created register clerk.\n"
     expect run("add clerk ann --name 'Ann Ash' --score 95 --applied 2026-11-04")

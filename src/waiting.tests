@@ -1,12 +1,10 @@
 // Who waits for whom, when several commands want the journal.
 import server/scenarios { HostProcess, start_command }
-import ./main
-import ./sessions { run, set_up_clerks }
+import ./sessions { run, with_clerks }
 
 // Syncs are slow, so that commands overlap. A report makes two, and a change about five.
 fn with_slow_disk(scene: fn()) {
-  scenarios.run(main.main, autostart: false, () => {
-    set_up_clerks()
+  with_clerks(() => {
     _ = run("issue clerk c1 --to Gray")
     scenarios.set_disk_fault(:slow(20ms))
     scene()
