@@ -1,6 +1,26 @@
-// Who waits for whom, when several commands want the journal.
-import server/scenarios { HostProcess, start_command }
+// Several commands that want the journal at once, and who waits for whom.
+import server/scenarios { HostProcess, check_concurrent, start_command }
+import ./faults { state, with_two_certificates }
 import ./sessions { run, with_clerks }
+
+test "two commands at once act as if one ran after the other" with scenarios {
+  (first, second) = each(
+    ("data select c1 ann", "data select c2 ann"),
+    ("data select c1 ann", "data cancel c1 --reason Duplicate"),
+    ("data select c1 ann", "data decline c1 ann --reason Busy"),
+    ("data reissue c1 c3", "data decline c1 ann --reason Busy"),
+    ("data reissue c1 c3", "data reissue c1 c4"),
+    ("data select c2 cal", "data approve c2 bob --by Hale --reason Confirmed"),
+    ("data issue clerk c3 --to Gray", "data strike clerk ann --reason Moved"),
+    ("data retitle clerk --title Assistant", "data retitle clerk --title Assistant"),
+    ("data retitle clerk --title Assistant", "data retitle clerk --title Aide"),
+    ("data select c1 ann", "data list clerk"),
+    ("data list clerk", "data select c1 ann"),
+    ("data init", "data select c1 ann"),
+  )
+
+  with_two_certificates(() => check_concurrent(first, second, reads: state))
+}
 
 // Syncs are slow, so that commands overlap. A report makes two, and a change about five.
 fn with_slow_disk(scene: fn()) {
