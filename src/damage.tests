@@ -1,25 +1,26 @@
 // A log that has been overwritten or has lost its end, through the real command.
-import server/scenarios { read_file_bytes, run_command, write_file }
-import ./faults { Harm, all_files, expect_damage_report, harm_log, with_two_certificates }
+import server/scenarios { run_command, write_file }
+import ./faults {
+  Harm, all_files, expect_damage_report, harm_log, saved_log, with_two_certificates,
+}
 import ./sessions { on_new_machine, run }
 
 test "a damaged entry stops every command, even if it's the last one" with scenarios {
   word = each("Bob Bay", "Unlicensed")
   with_two_certificates(() => {
-    var journal = read_file_bytes("data/journal.0") else panic("there's a journal")
-    journal[journal.find_bytes(word) else panic("it has the word")] = 'X'
-    write_file("data/journal.0", journal)
+    harm_log(:overwritten(word))
+    journal = saved_log()
 
     outcome = run_command(each("data list clerk", "data select c1 ann", "data init"))
     expect outcome.exit_code == 3 and outcome.stdout == ""
-    expect read_file_bytes("data/journal.0") == journal
+    expect saved_log() == journal
   })
 }
 
 test "damage gets advice that staff can follow" with scenarios {
   command = each("data create typist --title Typist", "data init", "data registers")
   with_two_certificates(() => {
-    harm_log(:overwritten)
+    harm_log(:overwritten("Unlicensed"))
     expect_damage_report(run_command(command))
   })
 }
@@ -47,7 +48,7 @@ test "whichever byte of an entry is changed, every command gives that advice" wi
 }
 
 test "whatever else harms the log, init gives that advice" with scenarios {
-  harm = each(Harm.cut_short, Harm.emptied, Harm.first_file_gone)
+  harm = each(Harm.cut_short("Unlicensed"), Harm.emptied, Harm.first_file_gone)
   with_two_certificates(() => {
     harm_log(harm)
     expect_damage_report(run_command("data init"))
@@ -58,9 +59,7 @@ test "a copy that lacks the selection doesn't let the certificate be closed agai
   with_two_certificates(() => {
     _ = run("object c1 bob --reason Overage")
     _ = run("select c1 ann")
-    journal = read_file_bytes("data/journal.0") else panic("there's a journal")
-    end = journal.find_bytes("Overage") else panic("it has the objection")
-    write_file("data/journal.0", journal[..end])
+    harm_log(:cut_short("Overage"))
 
     outcome = run_command(each("data history c1", "data select c1 bob", "data init"))
     expect outcome.exit_code == 3 and outcome.stdout == ""
@@ -69,7 +68,7 @@ test "a copy that lacks the selection doesn't let the certificate be closed agai
 
 test "a copy whose files are empty isn't taken for an empty office" with scenarios {
   with_two_certificates(() => {
-    for name in ["data/journal.0", "data/journal.1"] { write_file(name, []) }
+    harm_log(:emptied)
     outcome = run_command(each("data registers", "data create clerk --title Clerk", "data init"))
     expect outcome.exit_code == 3 and outcome.stdout == ""
   })

@@ -47,23 +47,42 @@ pub fn all_files() -> Map<Text, List<u8>> {
   scenarios.main_host().edit_disk((edit disk) => disk.files)
 }
 
-// Opening a log tidies it, so most of these would be changed by a check that came too late.
-pub type Harm = intact | cut_short | emptied | overwritten | first_file_gone | second_file_gone
+// What may have become of the log. `at` is a word in one of its entries, and "Unlicensed" is in the
+// last one that `with_two_certificates` makes.
+pub type Harm =
+  | intact
+  | overwritten(at: Text)
+  | cut_short(at: Text)
+  | emptied
+  | first_file_gone
+  | second_file_gone
+  | both_files_gone
+
+const log_files: List<Text> = ["data/journal.0", "data/journal.1"]
 
 pub fn harm_log(harm: Harm) {
-  var journal = read_file_bytes("data/journal.0") else panic("there's a journal")
-  at = journal.find_bytes("Unlicensed") else panic("it has the objection")
+  var journal = saved_log()
   match harm {
     :intact => {}
-    :cut_short => write_file("data/journal.0", journal[..at])
-    :emptied => for name in ["data/journal.0", "data/journal.1"] { write_file(name, []) }
-    :overwritten => {
-      journal[at] = 'X'
-      write_file("data/journal.0", journal)
+    :overwritten(word) => {
+      journal[position_of(word, journal)] = 'X'
+      write_file(log_files[0], journal)
     }
-    :first_file_gone => scenarios.remove_file("data/journal.0")
-    :second_file_gone => scenarios.remove_file("data/journal.1")
+    :cut_short(word) => write_file(log_files[0], journal[..position_of(word, journal)])
+    :emptied => for name in log_files { write_file(name, []) }
+    :first_file_gone => scenarios.remove_file(log_files[0])
+    :second_file_gone => scenarios.remove_file(log_files[1])
+    :both_files_gone => for name in log_files { scenarios.remove_file(name) }
   }
+}
+
+// A journal as short as these has all of its entries in the first file.
+pub fn saved_log() -> List<u8> {
+  read_file_bytes(log_files[0]) else panic("there's a journal")
+}
+
+fn position_of(word: Str, journal: [u8]) -> Size {
+  journal.find_bytes(word) else panic("an entry has that word")
 }
 
 pub fn expect_damage_report(outcome: CommandResult) {

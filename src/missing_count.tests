@@ -1,8 +1,8 @@
 // A journal that has no journal.count, through the real command.
-import server/scenarios {
-  CommandResult, check_all_or_nothing, read_file_bytes, run_command, write_file,
+import server/scenarios { CommandResult, check_all_or_nothing, run_command, write_file }
+import ./faults {
+  Harm, all_commands_but_init, all_files, harm_log, saved_log, state, with_two_certificates,
 }
-import ./faults { Harm, all_commands_but_init, all_files, harm_log, state, with_two_certificates }
 import ./sessions { on_new_machine, run }
 
 const no_count = "eligibles: journal.count is missing, so entries may have been lost. Restore a backup, or run `init` to accept the journal as it is\n"
@@ -10,8 +10,18 @@ const no_count = "eligibles: journal.count is missing, so entries may have been 
 const no_count_warning =
   "eligibles: warning: journal.count is missing, so check that the latest changes are there\n"
 
+// Opening a log tidies it, so most of these would be changed by a check that came too late. If both
+// files are gone too, the folder has no journal at all.
 test "with no count, every command but init is refused and changes no file" with scenarios {
-  harm = each(Harm.all)
+  harm = each(
+    Harm.intact,
+    Harm.overwritten("Unlicensed"),
+    Harm.cut_short("Unlicensed"),
+    Harm.emptied,
+    Harm.first_file_gone,
+    Harm.second_file_gone,
+  )
+
   with_two_certificates(() => {
     harm_log(harm)
     scenarios.remove_file("data/journal.count")
@@ -27,7 +37,7 @@ test "with no count, every command but init is refused and changes no file" with
 test "a copy that lacks the selection and the count doesn't let the certificate be closed again"
     with scenarios {
   with_two_certificates(() => {
-    journal = read_file_bytes("data/journal.0") else panic("there's a journal")
+    journal = saved_log()
     _ = run("select c1 ann")
     write_file("data/journal.0", journal)
     scenarios.remove_file("data/journal.count")
