@@ -1,7 +1,7 @@
 // What the command prints. Each function returns whole lines.
 import time
 import unicode
-import rules/certificate { Certificate, Outcome, Ruling }
+import rules/certificate { Outcome, Ruling }
 import rules/changes { Change }
 import rules/fields { CandidateId, CertificateId }
 import rules/office { Office }
@@ -14,26 +14,25 @@ pub fn confirmation(change: Change) -> Text {
     :retitle(register, title) => "Changed the title of register {register} to {title}.\n"
     :add(register, eligible) => "Added {eligible.id} to {register}.\n"
     :strike(register, candidate, _) => "Struck {candidate} from {register}.\n"
-    :issue(certificate) => issue_text(certificate)
+    :issue(_) | :close(_, _) | :reissue(_, _, _) => closing_text(change) + issue_text(change)
     :object(id, candidate, _) => "Filed an objection to {candidate} on certificate {id}.\n"
     :rule(id, candidate, ruling) =>
       "The objection to {candidate} on certificate {id} is {decision(ruling)}.\n"
-    :close(id, outcome) => closing_text(id, outcome)
     :decline(id, candidate, _) => "Recorded that {candidate} declined certificate {id}.\n"
     :reconsider(id, candidate, _) =>
       "Withdrew the declination by {candidate} on certificate {id}.\n"
-    :reissue(id, reason, replacement) =>
-      closing_text(id, :cancelled(reason)) + issue_text(replacement)
   }
 }
 
-fn issue_text(certificate: Certificate) -> Text {
-  "Issued certificate {certificate.id} from {certificate.register} to {certificate.manager}.\n"
-    + standings(certificate.names)
+fn closing_text(change: Change) -> Text {
+  closing = change.closing() else return ""
+  "Closed certificate {closing.certificate}: {outcome_text(closing.outcome)}\n"
 }
 
-fn closing_text(id: CertificateId, outcome: Outcome) -> Text {
-  "Closed certificate {id}: {outcome_text(outcome)}\n"
+fn issue_text(change: Change) -> Text {
+  certificate = change.issued() else return ""
+  "Issued certificate {certificate.id} from {certificate.register} to {certificate.manager}.\n"
+    + standings(certificate.names)
 }
 
 pub fn decision(ruling: Ruling) -> Str {

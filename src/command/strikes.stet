@@ -72,7 +72,7 @@ fn from_above(entries: [Entry], certificate: Certificate) -> List<Strike> {
   var latest = Map<CandidateId, read Eligible>(), strikes = List<Strike>()
   for position, entry in entries {
     invariant every id: CandidateId {
-      latest.get(id) == details(entries[..position], certificate.register, id)
+      latest.get(id) == details_as_added(entries[..position], certificate.register, id)
     }
 
     invariant every strike: Strike {
@@ -156,20 +156,25 @@ spec fn is_within(certificate: Certificate, eligible: Eligible) -> Bool {
 }
 
 // Returns the details with which this candidate was most recently added.
-spec fn details(entries: [Entry], register: RegisterId, candidate: CandidateId) -> Eligible? {
+spec fn details_as_added(
+  entries: [Entry],
+  register: RegisterId,
+  candidate: CandidateId,
+) -> Eligible? {
   claim if result is some(eligible) { eligible.id == candidate }
 
   last = entries.last() else return none
   match last.change {
     :add(to, eligible) if to == register and eligible.id == candidate => eligible
-    else => details(entries[..entries.size - 1], register, candidate)
+    else => details_as_added(entries[..entries.size - 1], register, candidate)
   }
 }
 
 spec fn took_off(entries: [Entry], register: RegisterId, strike: Strike) -> Bool {
   strike.position < entries.size
     and entries[strike.position].change == :strike(register, strike.eligible.id, strike.reason)
-    and details(entries[..strike.position], register, strike.eligible.id) == strike.eligible
+    and details_as_added(entries[..strike.position], register, strike.eligible.id)
+      == strike.eligible
 }
 
 spec fn puts_back(entry: Entry, register: RegisterId, was: Eligible) -> Bool {

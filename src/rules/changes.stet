@@ -25,6 +25,17 @@ pub fn Change.issued(self) -> read Certificate? {
   if self is :issue(certificate) | :reissue(_, _, certificate) { certificate } else { none }
 }
 
+pub data Closing { certificate: read CertificateId, outcome: Outcome }
+
+// Returns the certificate that this change closes, if it closes one, and how.
+pub fn Change.closing(self) -> Closing? {
+  match self {
+    :close(certificate, outcome) => Closing { certificate, outcome }
+    :reissue(certificate, reason, _) => Closing { certificate, outcome: :cancelled(reason) }
+    else => none
+  }
+}
+
 pub type Refusal =
   | no_such_register(RegisterId)
   | register_exists(RegisterId)
