@@ -128,26 +128,22 @@ pub fn OpenCertificate.passed_over(self, chosen: [CandidateId]) -> List<Eligible
   })
 }
 
-internal fn OpenCertificate.close(take self, outcome: Outcome) -> ClosedCertificate {
-  proved require if outcome is :selected(chosen) {
-    is_fair(@certificate.names, @objections, chosen)
-      and every candidate in chosen { not @declined.has(candidate) }
-  }
-
-  OpenCertificate { certificate, objections, .. } = take self
-  ClosedCertificate { certificate, objections, outcome }
+internal spec fn OpenCertificate.may_close(self, outcome: Outcome) -> Bool {
+  :selected(chosen) = outcome else return true
+  is_fair(@certificate.names, @objections, chosen)
+    and every candidate in chosen { not @declined.has(candidate) }
 }
 
-// Cancels this certificate, and opens its replacement. The declinations are moved, since copying
-// them would slow down a long chain of reissues.
-internal fn OpenCertificate.reissue(
+// Also returns the declinations that stood. They're moved, since copying them would slow down a
+// long chain of reissues.
+internal fn OpenCertificate.close(
   take self,
-  reason: Line,
-  replacement: Certificate,
-) -> (ClosedCertificate, OpenCertificate) {
+  outcome: Outcome,
+) -> (ClosedCertificate, Set<CandidateId>) {
+  proved require @may_close(outcome)
+
   OpenCertificate { certificate, objections, declined, .. } = take self
-  closed = ClosedCertificate { certificate, objections, outcome: :cancelled(reason) }
-  (closed, OpenCertificate.new(replacement, declined))
+  (ClosedCertificate { certificate, objections, outcome }, declined)
 }
 
 // Leaves the certificate open as a session ends. The next replay will open it again.

@@ -6,7 +6,7 @@ part requirements
 
 import ./appearances { Appearances }
 import ./certificate {
-  Certificate, ClosedCertificate, ObjectionStatus, OpenCertificate, Outcome, Ruling, is_fair,
+  Certificate, ClosedCertificate, ObjectionStatus, OpenCertificate, Outcome, is_fair,
 }
 import ./changes { Change, Refusal }
 import ./fields { CandidateId, CertificateId, Line, RegisterId }
@@ -150,7 +150,9 @@ pub fn Office.apply(edit self, change: Change) fails Refusal {
   }
 
   claim if succeeds and change is :close(id, outcome) {
-    @closed.has(id) and @closed[id].outcome == outcome
+    @closed.has(id)
+      and @closed[id].outcome == outcome
+      and identical(@closed[id].objections, (old @open)[id].objections)
   }
 
   // A reissue does both of its jobs, and passes on the declinations but no objection or approval.
@@ -222,40 +224,91 @@ pub fn Office.apply(edit self, change: Change) fails Refusal {
     }
   }
 
+  // An office has to agree with its `changes` whenever it's passed to a method. So the steps that
+  // alter it are written here, and the helpers either only check or are given just a few fields.
   match change {
-    :create(register, title) => @create(register, title)
-    :add(register, eligible) => @add(register, eligible)
-    :strike(register, candidate, reason) => @strike(register, candidate, reason)
-    :issue(certificate) => @issue(certificate)
-    :object(id, candidate, reason) => @object(id, candidate, reason)
-    :rule(id, candidate, ruling) => @rule(id, candidate, ruling)
-    :close(id, outcome) => @close(id, outcome)
-    :decline(id, candidate, reason) => @decline(id, candidate, reason)
-    :reconsider(id, candidate, reason) => @reconsider(id, candidate, reason)
-    :reissue(id, reason, replacement) => @reissue(id, reason, replacement)
-    :retitle(register, title) => @retitle(register, title)
+    :create(id, title) => {
+      if @registers.has(id) { fail Refusal.register_exists(id) }
+      @registers[id] = Register.new(title)
+    }
+    :retitle(id, title) => {
+      if @register(id).title == title { fail Refusal.same_title(id) }
+      @registers[id].retitle(title)
+    }
+    :add(id, eligible) => {
+      if @register(id).eligibles.has(eligible.id) { fail Refusal.already_on_register(eligible.id) }
+      @check_details(id, eligible)
+      @appearances.forget_closed(id, eligible.id, @open)
+      @registers[id].add(eligible)
+    }
+    :strike(id, candidate, _) => {
+      if not @register(id).eligibles.has(candidate) { fail Refusal.not_on_register(candidate) }
+      @registers[id].remove([candidate])
+    }
+    :issue(certificate) => {
+      @check_issue(certificate)
+      open_certificate(edit @open, edit @appearances, certificate, Set())
+    }
+    :object(id, candidate, _) => {
+      @check_open(id)
+      @open[id].object(candidate)
+    }
+    :rule(id, candidate, ruling) => {
+      @check_open(id)
+      @open[id].rule(candidate, ruling)
+    }
+    :decline(id, candidate, _) => {
+      @check_open(id)
+      @open[id].decline(candidate)
+    }
+    :reconsider(id, candidate, _) => {
+      @check_open(id)
+      @open[id].reconsider(candidate)
+    }
+    :close(id, outcome) => {
+      @check_open(id)
+      if outcome is :selected(chosen) {
+        @check_selection(id, chosen)
+        @registers[@open[id].certificate.register].remove(chosen)
+      }
+
+      _ = close_certificate(edit @open, edit @closed, id, outcome)
+    }
+    :reissue(id, reason, replacement) => {
+      @check_open(id)
+      @check_issue(replacement)
+      declined = close_certificate(edit @open, edit @closed, id, :cancelled(reason))
+      open_certificate(edit @open, edit @appearances, replacement, declined)
+    }
   }
+
+  @changes = proof_only(@changes + [change])
 }
 
-fn Office.create(edit self, id: RegisterId, title: Line) {
-  if @registers.has(id) { fail Refusal.register_exists(id) }
-  @registers[id] = Register.new(title)
-  @changes = proof_only(@changes + [Change.create(id, title)])
+fn open_certificate(
+  edit open: Map<CertificateId, OpenCertificate>,
+  edit appearances: Appearances,
+  certificate: Certificate,
+  take declined: Set<CandidateId>,
+) {
+  appearances.add(certificate)
+  opened = OpenCertificate.new(certificate, declined)
+  none = open.put(certificate.id, opened) else panic("the id was free")
 }
 
-fn Office.retitle(edit self, id: RegisterId, title: Line) {
-  if @register(id).title == title { fail Refusal.same_title(id) }
-  @registers[id].retitle(title)
-  @changes = proof_only(@changes + [Change.retitle(id, title)])
-}
+// Returns the declinations that stood on it, for a reissue to inherit.
+fn close_certificate(
+  edit open: Map<CertificateId, OpenCertificate>,
+  edit closed: Map<CertificateId, ClosedCertificate>,
+  id: CertificateId,
+  outcome: Outcome,
+) -> Set<CandidateId> {
+  proved require open.has(id) and open[id].may_close(outcome)
 
-fn Office.add(edit self, id: RegisterId, eligible: Eligible) {
-  if @register(id).eligibles.has(eligible.id) { fail Refusal.already_on_register(eligible.id) }
-
-  @check_details(id, eligible)
-  @appearances.forget_closed(id, eligible.id, @open)
-  @registers[id].add(eligible)
-  @changes = proof_only(@changes + [Change.add(id, eligible)])
+  outstanding = open.swap_remove(id) else panic("it was open")
+  (finished, declined) = outstanding.close(outcome)
+  closed[id] = finished
+  declined
 }
 
 // The details have to be those on any open certificate. Otherwise a manager would choose by a score
@@ -277,35 +330,6 @@ fn Office.check_details(self, register: RegisterId, eligible: Eligible) {
   }
 }
 
-fn Office.strike(edit self, id: RegisterId, candidate: CandidateId, reason: Line) {
-  if not @register(id).eligibles.has(candidate) { fail Refusal.not_on_register(candidate) }
-  @registers[id].remove([candidate])
-  @changes = proof_only(@changes + [Change.strike(id, candidate, reason)])
-}
-
-fn Office.issue(edit self, certificate: Certificate) {
-  @check_issue(certificate)
-  @appearances.add(certificate)
-  opened = OpenCertificate.new(certificate, Set())
-  none = @open.put(certificate.id, opened) else panic("the id was free")
-  @changes = proof_only(@changes + [Change.issue(certificate)])
-}
-
-fn Office.reissue(edit self, id: CertificateId, reason: Line, replacement: Certificate) {
-  claim succeeds == (old self).allows(:reissue(id, reason, replacement))
-  claim if fails { identical(self, old self) }
-
-  @check_open(id)
-  @check_issue(replacement)
-
-  @appearances.add(replacement)
-  outstanding = @open.swap_remove(id) else panic("it was open")
-  (closed, opened) = outstanding.reissue(reason, replacement)
-  @closed[id] = closed
-  none = @open.put(replacement.id, opened) else panic("the id was free")
-  @changes = proof_only(@changes + [Change.reissue(id, reason, replacement)])
-}
-
 fn Office.check_issue(self, certificate: Certificate) {
   claim succeeds == @allows_issue(certificate)
 
@@ -316,75 +340,6 @@ fn Office.check_issue(self, certificate: Certificate) {
   for name in certificate.names {
     if not register.lists(name) { fail Refusal.not_on_register(name.id) }
   }
-}
-
-fn Office.object(edit self, id: CertificateId, candidate: CandidateId, reason: Line) {
-  @check_open(id)
-  @open[id].object(candidate)
-  @changes = proof_only(@changes + [Change.object(id, candidate, reason)])
-}
-
-fn Office.rule(edit self, id: CertificateId, candidate: CandidateId, ruling: Ruling) {
-  @check_open(id)
-  @open[id].rule(candidate, ruling)
-  @changes = proof_only(@changes + [Change.rule(id, candidate, ruling)])
-}
-
-fn Office.decline(edit self, id: CertificateId, candidate: CandidateId, reason: Line) {
-  claim succeeds == (old self).allows(:decline(id, candidate, reason))
-  claim if fails { identical(self, old self) }
-
-  @check_open(id)
-  @open[id].decline(candidate)
-  @changes = proof_only(@changes + [Change.decline(id, candidate, reason)])
-}
-
-fn Office.reconsider(edit self, id: CertificateId, candidate: CandidateId, reason: Line) {
-  claim succeeds == (old self).allows(:reconsider(id, candidate, reason))
-  claim if fails { identical(self, old self) }
-
-  @check_open(id)
-  @open[id].reconsider(candidate)
-  @changes = proof_only(@changes + [Change.reconsider(id, candidate, reason)])
-}
-
-fn Office.close(edit self, id: CertificateId, outcome: Outcome) {
-  claim succeeds == (old self).allows(:close(id, outcome))
-  claim if succeeds { @changes == old @changes + [Change.close(id, outcome)] }
-  claim if fails { identical(self, old self) }
-  claim if succeeds {
-    (old @open).has(id)
-      and not @open.has(id)
-      and @closed.has(id)
-      and @closed[id].outcome == outcome
-      and identical(@closed[id].objections, (old @open)[id].objections)
-  }
-
-  claim every other: RegisterId {
-    (old self).register_changed_by(:close(id, outcome)) == other
-      or identical(@registers.get(other), (old @registers).get(other))
-  }
-
-  claim every register: RegisterId, candidate: CandidateId {
-    moves(:close(id, outcome), candidate)
-      or @listing(register, candidate) == (old self).listing(register, candidate)
-  }
-
-  claim every other: CertificateId {
-    other == id
-      or (identical(@open.get(other), (old @open).get(other))
-        and identical(@closed.get(other), (old @closed).get(other)))
-  }
-
-  @check_open(id)
-  if outcome is :selected(chosen) {
-    @check_selection(id, chosen)
-    @registers[@open[id].certificate.register].remove(chosen)
-  }
-
-  outstanding = @open.swap_remove(id) else panic("it was open")
-  @closed[id] = outstanding.close(outcome)
-  @changes = proof_only(@changes + [Change.close(id, outcome)])
 }
 
 fn Office.check_selection(self, id: CertificateId, chosen: [CandidateId]) {
