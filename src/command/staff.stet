@@ -104,7 +104,9 @@ fn perform(folder: Path, command: Command) -> Text {
   // It refuses no change of its own accord. A draft only fails if there's no such register, or no
   // such open certificate to reissue.
   claim if fails Refusal and is_change(command) {
-    journal.apply_and_save failed Refusal or Office.draft failed _ or Office.draft_reissue failed _
+    journal.apply_and_save failed Refusal
+      or Office.draft_issue failed _
+      or Office.draft_reissue failed _
   }
 
   match command {
@@ -127,7 +129,7 @@ fn perform(folder: Path, command: Command) -> Text {
     }
     :strike(register, candidate, why) => save(folder, :strike(register, candidate, why.reason))
     :issue(register, id, issue) => reports.confirmation(journal.commit(folder, office => {
-      :issue(office.draft(id, register, issue.manager, issue.names))
+      office.draft_issue(id, register, issue.manager, issue.names)
     }))
     :reissue(id, new_id, reissue) => reports.confirmation(journal.commit(folder, office => {
       office.draft_reissue(id, new_id, reissue.names)

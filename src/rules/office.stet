@@ -105,21 +105,24 @@ pub fn Office.certificate(self, id: CertificateId) -> read Certificate fails Ref
   (@closed.get(id) else fail Refusal.no_such_certificate(id)).certificate
 }
 
-// Drafts a certificate of the register's top `count` names, for `apply` to issue. The journal saves
+// Drafts the issue of the register's top `count` names, for `apply` to carry out. The journal saves
 // those names, so a certificate stays what it was even if a later version ranks differently.
-pub fn Office.draft(
+pub fn Office.draft_issue(
   self,
   id: CertificateId,
   register: RegisterId,
   manager: Line,
   count: Size,
-) -> Certificate fails Refusal {
+) -> Change fails Refusal {
   claim fails == not @registers.has(register)
   claim if succeeds {
-    result.register == register and result.names == @registers[register].top(count)
+    result is :issue(issued)
+      and issued.register == register
+      and issued.names == @registers[register].top(count)
   }
 
-  Certificate { id, register, manager, names: @register(register).top(count), asked_for: count }
+  names = @register(register).top(count)
+  :issue(Certificate { id, register, manager, names, asked_for: count })
 }
 
 // Drafts the reissue of the open certificate `id` as `new_id`, for `apply` to carry out.

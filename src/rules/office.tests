@@ -19,7 +19,7 @@ fn with_office<E>(scene: fn(edit Office) fails E) {
 }
 
 fn issue(edit office: Office, id: CertificateId, count: Size) {
-  office.apply(:issue(office.draft(id, clerk, "M. Gray", count)))
+  office.apply(office.draft_issue(id, clerk, "M. Gray", count))
 }
 
 fn select(edit office: Office, id: CertificateId, chosen: [Eligible]) {
@@ -91,10 +91,10 @@ test "a certificate is closed once, and its id is never used again" {
 
 test "a certificate needs names, and they have to be on the register" {
   with_office((edit office) => {
-    stale = office.draft(first, clerk, "M. Gray", 3)
+    stale = office.draft_issue(first, clerk, "M. Gray", 3)
     for name in [ann, bob, cal, dee] { office.apply(:strike(clerk, name.id, "moved")) }
     expect issue(edit office, first, 3) fails :register_is_empty(_)
-    expect office.apply(:issue(stale)) fails :not_on_register(_)
+    expect office.apply(stale) fails :not_on_register(_)
   })
 }
 

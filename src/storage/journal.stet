@@ -116,7 +116,7 @@ pub fn commit<E>(folder: Path, propose: fn(Office) -> Change fails E) -> Change 
 
   // Only the rules refuse one, whether as it's drafted or as it's applied.
   claim if fails Refusal(_) {
-    apply_and_save failed Refusal or Office.draft failed _ or Office.draft_reissue failed _
+    apply_and_save failed Refusal or Office.draft_issue failed _ or Office.draft_reissue failed _
   }
 
   (_turn, counted) = enter(folder, :change)
