@@ -4,7 +4,7 @@ import time
 import rules/certificate { Certificate, Ruling }
 import rules/changes { Change }
 import rules/fields { CandidateId, CertificateId, Points, RegisterId, Score }
-import rules/office { session }
+import rules/office { Office, session }
 import rules/ranking { Eligible }
 import storage/journal { Entry }
 import ./history
@@ -12,10 +12,6 @@ import ./reports
 
 const size = 100_000
 const clerk = RegisterId("clerk")
-
-// Everyone is on an open certificate, either all on one or two on each.
-type Certified = together | in_pairs
-type Work = add | restore | object | select | cancel | decline
 
 // Every other person is a veteran, and the scores fall.
 fn person(n: Size) -> Eligible {
@@ -27,6 +23,18 @@ fn person(n: Size) -> Eligible {
     preference: if n % 2 == 0 { :tp } else { none },
   }
 }
+
+// Gives `look` the office that these changes build, and their entries, as `journal.read` would.
+fn replay<E>(changes: [Change], look: fn(Office, [Entry]) fails E) {
+  session((edit office) => {
+    for change in changes { office.apply(change) }
+    look(office, changes.map(change => Entry { at: Clock.now(), change }))
+  })
+}
+
+// Everyone is on an open certificate, either all on one or two on each.
+type Certified = together | in_pairs
+type Work = add | restore | object | select | cancel | decline
 
 fn changes_for(work: Work, certificate: Certificate) -> List<Change> {
   id = certificate.id
@@ -66,11 +74,25 @@ test "a large office replays any kind of change, and prints a history, in time" 
     + certificates.map(certificate => Change.issue(certificate))
     + certificates.flat_map(certificate => changes_for(work, certificate))
 
-  session((edit office) => {
-    for change in changes { office.apply(change) }
-    entries = changes.map(change => Entry { at: Clock.now(), change })
+  replay(changes, (office, entries) => {
     event_count = history.report(office, entries, certificates[0].id).count(" UTC  ")
     expect event_count == 1 + if work is :add { 0 } else { changes_for(work, certificates[0]).size }
+  })
+}
+
+test "adding eligibles isn't slowed by the certificates that are open" {
+  session((edit office) => {
+    office.apply(:create(clerk, "Clerk"))
+    for n in 0..4 { office.apply(:add(clerk, person(n))) }
+    for n in 0..10_000 {
+      office.apply(office.draft_issue(CertificateId("c{n}"), clerk, "Gray", 3))
+    }
+
+    for n in 0..200_000 {
+      office.apply(:add(clerk, Eligible { ..person(4), id: CandidateId("new-{n}") }))
+    }
+
+    expect office.register(clerk).eligibles.size == 200_004
   })
 }
 
@@ -98,9 +120,7 @@ test "a history is printed in time, however many strikes came before the issue" 
   changes.push(:issue(certificate))
   changes += round
 
-  session((edit office) => {
-    for change in changes { office.apply(change) }
-    entries = changes.map(change => Entry { at: Clock.now(), change })
+  replay(changes, (office, entries) => {
     printed = history.report(office, entries, certificate.id)
     expect printed.count("Before the issue") == size and printed.count("Added") == size
   })
@@ -128,9 +148,7 @@ test "a long chain of reissues is replayed in time, and so are its reports" {
     changes.push(:add(clerk, regular))
   }
 
-  session((edit office) => {
-    for change in changes { office.apply(change) }
-    entries = changes.map(change => Entry { at: Clock.now(), change })
+  replay(changes, (office, entries) => {
     last = chain[size - 1]
     expect history.report(office, entries, last.id).count("declined certificate") == size - 1
     expect reports.certificates(office, entries, false).count("cancelled") == size - 1
@@ -156,9 +174,7 @@ test "many changes of title are replayed in time, and so is a history that lists
     changes.push(:retitle(typist, "Typist {n}"))
   }
 
-  session((edit office) => {
-    for change in changes { office.apply(change) }
-    entries = changes.map(change => Entry { at: Clock.now(), change })
+  replay(changes, (office, entries) => {
     printed = history.report(office, entries, certificates[0].id)
     expect printed.count("Register retitled") == size
     expect printed.ends_with("from Clerk {size - 2} to Clerk {size - 1}\n")

@@ -233,12 +233,3 @@ test "an objection lapses when its certificate is closed" {
     expect object(edit office, first, bob) fails :certificate_is_closed(_)
   })
 }
-
-// Every command replays every change, so a slow one slows them all. The check is the time limit.
-test "adding eligibles isn't slowed by the certificates that are open" {
-  with_office((edit office) => {
-    for n in 0..10_000 { issue(edit office, CertificateId("c{n}"), 3) }
-    for n in 0..200_000 { office.apply(:add(clerk, nonveteran("e{n}", 70))) }
-    expect office.register(clerk).eligibles.size == 200_004
-  })
-}
