@@ -1,7 +1,7 @@
 // The declinations that stand on a certificate, traced back through its chain of reissues. The
 // office can't say these of a closed certificate, or where each was recorded.
 import rules/changes { Change }
-import rules/fields { CandidateId, CertificateId, Line }
+import rules/fields { CandidateId, CertificateId, SavedText }
 import rules/past
 import storage/journal { Entry }
 
@@ -10,7 +10,7 @@ pub data Declination {
   position: Size,
   certificate: CertificateId,
   candidate: CandidateId,
-  reason: Line,
+  reason: SavedText,
 }
 
 // Returns those that stand on the certificate `id` after `entries`, newest first.

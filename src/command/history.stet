@@ -2,7 +2,7 @@
 // how things stand now.
 import zone
 import rules/certificate { Certificate }
-import rules/fields { CandidateId, CertificateId, Line, RegisterId }
+import rules/fields { CandidateId, CertificateId, RegisterId, SavedText }
 import rules/office { Office }
 import rules/past
 import rules/ranking { Eligible }
@@ -160,7 +160,7 @@ fn describe_eligible(eligible: Eligible) -> Text {
 }
 
 // This only searches back to the register's latest title, so a history stays fast if it lists many.
-fn title_after(entries: [Entry], register: RegisterId) -> Line {
+fn title_after(entries: [Entry], register: RegisterId) -> SavedText {
   spec changes = entries.map(entry => entry.change)
   claim past.title(changes, register) == result
 

@@ -6,7 +6,7 @@ import system
 import time
 import unicode
 import rules/certificate { Selections }
-import rules/fields { CandidateId, CertificateId, RegisterId, Score, is_line }
+import rules/fields { CandidateId, CertificateId, RegisterId, SavedText, Score }
 import rules/ranking { Preference }
 
 // Keeps registers of eligibles, and the certificates that are issued from them.
@@ -25,8 +25,10 @@ pub type Command =
   // cancel a certificate, and issue another without those who declined
   | reissue(certificate: CertificateId, new_certificate: CertificateId, Reissue)
   | object(certificate: CertificateId, candidate: CandidateId, Why)  // ask to pass over a veteran
-  | approve(certificate: CertificateId, candidate: CandidateId, Rule)  // rule for an objection
-  | deny(certificate: CertificateId, candidate: CandidateId, Rule)  // rule against an objection
+  // rule for an objection
+  | approve(certificate: CertificateId, candidate: CandidateId, RulingOptions)
+  // rule against an objection
+  | deny(certificate: CertificateId, candidate: CandidateId, RulingOptions)
   | decline(certificate: CertificateId, candidate: CandidateId, Why)  // record a declination
   | reconsider(certificate: CertificateId, candidate: CandidateId, Why)  // withdraw a declination
   | select(certificate: CertificateId, candidates: Selections)  // close a certificate by hiring
@@ -37,37 +39,41 @@ pub type Command =
   | certificates(Which)  // print the certificates, oldest first
   | history(certificate: CertificateId)  // print all that happened to a certificate
 
-// This is stricter than a Line, which has to go on accepting what's already in a journal. The rules
-// are tried in order, so the last one only has those characters left to object to.
-pub type Words = Text
+// A name, a title or a reason, as staff have to enter it. This is stricter than a SavedText, which
+// has to go on accepting what's already in a journal. Staff are told of the first test that fails.
+pub type EnteredText = Text
   where is_utf8(it), "isn't valid UTF-8",
     it.chars.any(c => is_visible_letter_or_digit(c)), "is blank or has no letter or digit",
-    is_line(it),
+    not it.chars.any(c => c.is_unsafe_to_print()),
     "can't hold a tab, a line break, another control character or an invisible direction mark"
+
+// Whatever staff may enter, the journal can hold.
+claim every text: EnteredText { SavedText.of(text) is not none }
 
 fn is_utf8(argument: Str) -> Bool { system.raw_name_bytes(argument).utf8() is not none }
 
 // Unicode counts the Hangul fillers and two blank hieroglyphs as letters, but they print as
-// nothing.
+// nothing. No letter or digit is a space, but the claim above needs that spelled out.
 fn is_visible_letter_or_digit(c: Char) -> Bool {
   (unicode.is_letter(c) or unicode.is_digit(c))
+    and not c.is_space()
     and not unicode.is_default_ignorable(c)
     and c is not '\u{13441}' | '\u{13442}'
 }
 
 pub data Titled {
-  title: Words,  // the examination or the position
+  title: EnteredText,  // the examination or the position
 }
 
 pub data Add {
-  name: Words,
+  name: EnteredText,
   score: Score,             // the final score, including any preference points
   applied: time.Date,       // the date of application, as in 2026-11-30, which breaks ties
   preference: Preference?,  // the category of veterans' preference
 }
 
 pub data Issue {
-  manager: Words,        // the hiring manager
+  manager: EnteredText,  // the hiring manager
   names: NameCount = 3,  // how many names to certify
 }
 
@@ -75,12 +81,13 @@ pub data Reissue {
   names: NameCount?,  // how many names to certify, if not as many as were asked for before
 }
 
-// The help only shows a plain range of Ints rightly. This one ends where a Size does.
+// This is any Size but zero, and 1 << 56 is just the largest Size. The range has to be spelled out,
+// since the help says "at least 0" of a Size, and nothing of a range that ends in `Size.largest()`.
 pub type NameCount = Int where 1 <= it <= 1 << 56
 
-pub data Rule {
-  official: Words,  // who made the ruling
-  reason: Words,    // for the record
+pub data RulingOptions {
+  official: EnteredText,  // who made the ruling
+  reason: EnteredText,    // for the record
 }
 
 pub data Which {
@@ -88,11 +95,11 @@ pub data Which {
 }
 
 pub data Why {
-  reason: Words,  // for the record
+  reason: EnteredText,  // for the record
 }
 
 pub Options is cli.Cli { folder as "DIR", command as "COMMAND" }
 Command is cli.Cli { return_unused as "return" }
 Issue is cli.Cli { manager as "--to MANAGER" }
-Rule is cli.Cli { official as "--by OFFICIAL" }
+RulingOptions is cli.Cli { official as "--by OFFICIAL" }
 Add is cli.Cli { applied as "--applied DATE", preference as "--preference" }

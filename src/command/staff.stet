@@ -10,7 +10,7 @@ import server/wal
 import storage/count_file
 import storage/journal { JournalError }
 import ./history
-import ./options { Command, Rule, Titled, Why }
+import ./options { Command, RulingOptions, Titled, Why }
 import ./problems
 import ./reports
 
@@ -62,7 +62,7 @@ spec fn asks_for(command: Command, office: Office, change: Change) -> Bool {
       and issued.names.size == min(given.names, office.registers[register].eligibles.size)
     :object(id, candidate, reason) => command == :object(id, candidate, Why { reason })
     :rule(id, candidate, ruling) => {
-      given = Rule { official: ruling.official, reason: ruling.reason }
+      given = RulingOptions { official: ruling.official, reason: ruling.reason }
       command
         == if ruling.is_approved {
           :approve(id, candidate, given)
@@ -135,8 +135,8 @@ fn perform(folder: Path, command: Command) -> Text {
       office.draft_reissue(id, new_id, reissue.names)
     }))
     :object(id, candidate, why) => save(folder, :object(id, candidate, why.reason))
-    :approve(id, candidate, rule) => save(folder, :rule(id, candidate, ruling(rule, true)))
-    :deny(id, candidate, rule) => save(folder, :rule(id, candidate, ruling(rule, false)))
+    :approve(id, candidate, given) => save(folder, :rule(id, candidate, ruling(given, true)))
+    :deny(id, candidate, given) => save(folder, :rule(id, candidate, ruling(given, false)))
     :decline(id, candidate, why) => save(folder, :decline(id, candidate, why.reason))
     :reconsider(id, candidate, why) => save(folder, :reconsider(id, candidate, why.reason))
     :select(id, chosen) => save(folder, :close(id, :selected(chosen)))
@@ -151,8 +151,8 @@ fn perform(folder: Path, command: Command) -> Text {
   }
 }
 
-fn ruling(rule: Rule, is_approved: Bool) -> Ruling {
-  Ruling { is_approved, official: rule.official, reason: rule.reason }
+fn ruling(given: RulingOptions, is_approved: Bool) -> Ruling {
+  Ruling { is_approved, official: given.official, reason: given.reason }
 }
 
 fn save(folder: Path, change: Change) -> Text {

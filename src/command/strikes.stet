@@ -1,13 +1,13 @@
 // The strikes that shaped a certificate, by taking someone from a place that it would have reached.
 import time
 import rules/certificate { Certificate }
-import rules/fields { CandidateId, Line, RegisterId, Score }
+import rules/fields { CandidateId, RegisterId, SavedText, Score }
 import rules/office { Office }
 import rules/ranking { Eligible, Preference }
 import storage/journal { Entry }
 
 // `position` is that of the strike's entry, and `eligible` is as the register had it just then.
-pub data Strike { position: Size, eligible: Eligible, reason: Line }
+pub data Strike { position: Size, eligible: Eligible, reason: SavedText }
 
 // What has to be the same for a candidate to count as put back. The name may differ.
 data Terms { id: CandidateId, score: Score, preference: Preference?, applied: time.Date }

@@ -2,14 +2,14 @@
 pub module
 
 import ./changes { Refusal }
-import ./fields { CandidateId, CertificateId, Line, RegisterId }
+import ./fields { CandidateId, CertificateId, RegisterId, SavedText }
 import ./ranking { Eligible }
 
 // `names` are copied from the register in rank order, so later changes there don't alter them.
 pub data Certificate {
   id: CertificateId,
   register: RegisterId,
-  manager: Line,
+  manager: SavedText,
   names: List<Eligible>,
   asked_for: Size? = none,  // how many names. Earlier versions didn't record this.
 }
@@ -18,9 +18,9 @@ pub data Certificate {
 pub fn Certificate.is_short(self) -> Bool { @asked_for is some(count) and @names.size < count }
 
 pub type Selections = List<CandidateId> where it.size > 0, "needs at least one candidate"
-pub type Outcome = selected(Selections) | returned(reason: Line) | cancelled(reason: Line)
+pub type Outcome = selected(Selections) | returned(reason: SavedText) | cancelled(reason: SavedText)
 
-pub data Ruling { is_approved: Bool, official: Line, reason: Line }
+pub data Ruling { is_approved: Bool, official: SavedText, reason: SavedText }
 
 // Where the latest objection against each eligible stands. Earlier ones are only in the journal.
 pub type Objections = Map<CandidateId, ObjectionStatus>

@@ -2,23 +2,23 @@
 pub module
 
 import ./certificate { Certificate, Outcome, Ruling }
-import ./fields { CandidateId, CertificateId, Line, RegisterId }
+import ./fields { CandidateId, CertificateId, RegisterId, SavedText }
 import ./ranking { Eligible }
 
 // The journal saves these, so a later version has to go on accepting those that this one did. A
 // reissue is one change, so that no crash can come between its two halves.
 pub type Change =
-  | create(register: RegisterId, title: Line)
+  | create(register: RegisterId, title: SavedText)
   | add(register: RegisterId, eligible: Eligible)
-  | strike(register: RegisterId, candidate: CandidateId, reason: Line)
+  | strike(register: RegisterId, candidate: CandidateId, reason: SavedText)
   | issue(Certificate)
-  | object(certificate: CertificateId, candidate: CandidateId, reason: Line)
+  | object(certificate: CertificateId, candidate: CandidateId, reason: SavedText)
   | rule(certificate: CertificateId, candidate: CandidateId, ruling: Ruling)
   | close(certificate: CertificateId, outcome: Outcome)
-  | decline(certificate: CertificateId, candidate: CandidateId, reason: Line)
-  | reconsider(certificate: CertificateId, candidate: CandidateId, reason: Line)
-  | reissue(cancelled: CertificateId, reason: Line, replacement: Certificate)
-  | retitle(register: RegisterId, title: Line)
+  | decline(certificate: CertificateId, candidate: CandidateId, reason: SavedText)
+  | reconsider(certificate: CertificateId, candidate: CandidateId, reason: SavedText)
+  | reissue(cancelled: CertificateId, reason: SavedText, replacement: Certificate)
+  | retitle(register: RegisterId, title: SavedText)
 
 // Returns the certificate that this change opens, if it opens one.
 pub fn Change.issued(self) -> read Certificate? {

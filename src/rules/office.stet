@@ -9,7 +9,7 @@ import ./certificate {
   Certificate, ClosedCertificate, ObjectionStatus, OpenCertificate, Outcome, is_fair,
 }
 import ./changes { Change, Refusal }
-import ./fields { CandidateId, CertificateId, Line, RegisterId }
+import ./fields { CandidateId, CertificateId, RegisterId, SavedText }
 import ./past
 import ./ranking { Eligible }
 import ./register { Register, same_eligibles_rank_alike }
@@ -111,7 +111,7 @@ pub fn Office.draft_issue(
   self,
   id: CertificateId,
   register: RegisterId,
-  manager: Line,
+  manager: SavedText,
   count: Size,
 ) -> Change fails Refusal {
   claim fails == not @registers.has(register)

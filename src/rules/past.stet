@@ -4,10 +4,10 @@ pub module
 
 import ./certificate { Certificate, ObjectionStatus, Outcome }
 import ./changes { Change }
-import ./fields { CandidateId, CertificateId, Line, RegisterId }
+import ./fields { CandidateId, CertificateId, RegisterId, SavedText }
 import ./ranking { Eligible }
 
-pub spec fn title(changes: [Change], register: RegisterId) -> Line? {
+pub spec fn title(changes: [Change], register: RegisterId) -> SavedText? {
   last = changes.last() else return none
   match last {
     :create(id, given) | :retitle(id, given) if id == register => given

@@ -2,7 +2,7 @@
 pub module
 
 import time
-import ./fields { CandidateId, Line, Score }
+import ./fields { CandidateId, SavedText, Score }
 
 // The categories of veterans' preference. They all rank alike.
 pub type Preference =
@@ -14,7 +14,7 @@ pub type Preference =
 
 pub data Eligible {
   id: CandidateId,
-  name: Line,
+  name: SavedText,
   score: Score,  // This is the final score, with any preference points already in it.
   applied: time.Date,
   preference: Preference?,

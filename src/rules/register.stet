@@ -1,16 +1,19 @@
 // One register: the candidates who passed an examination and are still available.
 pub module
 
-import ./fields { CandidateId, Line }
+import ./fields { CandidateId, SavedText }
 import ./ranking { Eligible }
 
 // The eligibles are kept by id and ranked on demand, so that replaying a journal never sorts.
-pub type Register { pub readonly title: Line, pub readonly eligibles: Map<CandidateId, Eligible> }
+pub type Register {
+  pub readonly title: SavedText,
+  pub readonly eligibles: Map<CandidateId, Eligible>,
+}
   claim every id, eligible in @eligibles { eligible.id == id }
 
-internal fn Register.new(title: Line) -> Register { Register { title, eligibles: Map() } }
+internal fn Register.new(title: SavedText) -> Register { Register { title, eligibles: Map() } }
 
-internal fn Register.retitle(edit self, title: Line) { @title = title }
+internal fn Register.retitle(edit self, title: SavedText) { @title = title }
 
 internal fn Register.add(edit self, eligible: Eligible) { @eligibles[eligible.id] = eligible }
 

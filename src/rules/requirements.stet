@@ -7,7 +7,7 @@ spec fn Office.is_approved(self, id: CertificateId, candidate: CandidateId) -> B
     or (@closed.has(id) and @closed[id].objections.get(candidate) == :approved)
 }
 
-pub spec fn Office.title(self, register: RegisterId) -> Line? {
+pub spec fn Office.title(self, register: RegisterId) -> SavedText? {
   if @registers.has(register) { @registers[register].title } else { none }
 }
 
