@@ -1,5 +1,6 @@
-// Compares the real command with a plain model that's written from the spec and NOTES.md. The model
-// stays in memory while every command replays the journal, so this also tests replay.
+// Compares the real command with a plain model that's written from the spec, README.md and
+// NOTES.md. The model stays in memory while every command replays the journal, so this also tests
+// replay.
 import server/scenarios { run_command }
 import ./sessions { events_in, on_new_machine, run }
 

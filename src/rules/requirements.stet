@@ -1,5 +1,5 @@
-// What the spec and NOTES.md ask of the office, in the terms that its claims use. None of this
-// runs, and it mustn't be merged with the code that it judges.
+// What the spec, README.md and NOTES.md ask of the office, in the terms that its claims use. None
+// of this runs, and it mustn't be merged with the code that it judges.
 part of office
 
 spec fn Office.is_approved(self, id: CertificateId, candidate: CandidateId) -> Bool {

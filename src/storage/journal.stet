@@ -164,7 +164,10 @@ fn load_count(folder: Path) -> Int? {
 
 // Replays the log into `office` without changing any file, and returns its entries.
 fn read_log(edit office: Office, folder: Path) -> List<Entry> {
-  claim if succeeds { office.changes == old office.changes + result.map(entry => entry.change) }
+  claim if succeeds {
+    office.changes == old office.changes + result.map(entry => entry.change)
+  }
+
   claim if fails JournalError(problem) { problem is :damaged | :unreadable(_) }
 
   var entries = List<Entry>()
