@@ -155,7 +155,7 @@ Journals from earlier versions still open, and their text still prints even if i
 **You may not be able to go back.** Once this version has saved a change of title, versions from before `retitle` report the journal as damaged. Once it has saved a certificate or a declination, so do versions from before `reissue`.
 
 ## Speed and memory
-Each command replays the whole journal, so its time and memory grow with the number of entries and with the number of names on all certificates, open or closed. These are measurements of reports on one machine, and aren't upper limits.
+Each command replays the whole journal, so its time and memory grow with the number of entries and with the number of names on all certificates, open or closed. These figures are for reports on one machine, and aren't upper limits. When it was busy, they took up to twice as long.
 
 | The journal | Time | Memory |
 |-|-|-|
